@@ -1,0 +1,27 @@
+# Notes
+
+## Open questions about the spec
+Each has the answer that the program gives today.
+
+- **Does a court holiday close the jail?** Yes, just as a facility closure does. Either one closes
+  a weekend if it covers any of its Friday, Saturday and Sunday. A Monday holiday closes nothing.
+- **What if someone was held on a closed weekend,** as when a closure covers only the Sunday? The
+  block is postponed and earns nothing, as the spec says. The report shows their check-in beside
+  it, so that the clerk can take it up with the court.
+- **What about a no-show, or a release before Sunday?** The spec only speaks of lateness. Each
+  forfeits that one block, with no part credit, even if the person comes back that weekend.
+- **What if a release was never logged?** The block earns nothing until it is, and once its Sunday
+  is over the projection adds a weekend in its place.
+- **How many days is a block, and when is the grace time?** The spec gives no figures, so each case
+  has to state its own. There are no defaults.
+- **What is a session?** One run of the command, over any number of cases. A change to the
+  calendar's file is seen by the next run.
+
+## Rules that must always hold
+1. Nobody is credited with more days than their sentence, and days served and days left add up to it.
+2. A check-in after the grace time costs that block and no other.
+3. Whoever checks in on time on an open weekend, and is held until Sunday, gets that block's days.
+   Nothing else earns any.
+4. A closed weekend is neither forfeited nor counted, and its block moves to the next open one.
+5. The projected last weekend is never a closed one.
+6. Nobody is scheduled for more weekends, or fewer, than their sentence needs.
