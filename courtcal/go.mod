@@ -1,0 +1,3 @@
+module courtcal
+
+go 1.22

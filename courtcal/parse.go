@@ -1,0 +1,96 @@
+package courtcal
+
+import (
+	"errors"
+	"fmt"
+	"strings"
+	"time"
+	"unicode"
+)
+
+// A SyntaxError is a line of a calendar that can't be read. Lines count from 1.
+type SyntaxError struct {
+	Line    int
+	Message string
+}
+
+func (e *SyntaxError) Error() string { return fmt.Sprintf("line %d: %s", e.Line, e.Message) }
+
+var kinds = map[string]Kind{"holiday": Holiday, "closure": FacilityClosure}
+
+var (
+	errKind      = errors.New(`expected "holiday" or "closure"`)
+	errDates     = errors.New("expected a date, as in 2027-03-26, 2027-02-01..2027-02-14 or 12-25")
+	errBackwards = errors.New("the last day is before the first")
+	errLooseDate = errors.New("a range is written with no spaces, as in 2027-02-01..2027-02-14")
+)
+
+// Parse reads a calendar. Apart from blank lines and those that start with #, each line has a kind,
+// its dates and an optional reason. Any error is a *SyntaxError.
+//
+//	holiday 12-25 Christmas Day
+//	holiday 2027-03-26 Good Friday
+//	closure 2027-02-01..2027-02-14 Roof repairs
+func Parse(text string) (*Calendar, error) {
+	calendar := &Calendar{}
+	for index, line := range strings.Split(strings.TrimPrefix(text, "\uFEFF"), "\n") {
+		line = strings.TrimSpace(line)
+		if line == "" || line[0] == '#' {
+			continue
+		}
+		if err := calendar.add(line); err != nil {
+			return nil, &SyntaxError{index + 1, err.Error()}
+		}
+	}
+	return calendar, nil
+}
+
+func (c *Calendar) add(line string) error {
+	word, rest := cutWord(line)
+	kind, known := kinds[word]
+	if !known {
+		return errKind
+	}
+
+	dates, reason := cutWord(rest)
+	if startsWithDate(reason) {
+		return errLooseDate
+	}
+
+	if date, err := time.Parse("01-02", dates); err == nil {
+		c.annual = append(c.annual, annual{kind, date.Month(), date.Day(), reason})
+		return nil
+	}
+
+	from, to, isRange := strings.Cut(dates, "..")
+	if !isRange {
+		to = from
+	}
+	first, firstErr := time.Parse(time.DateOnly, from)
+	last, lastErr := time.Parse(time.DateOnly, to)
+	if firstErr != nil || lastErr != nil {
+		return errDates
+	}
+	if last.Before(first) {
+		return errBackwards
+	}
+	c.dated = append(c.dated, Closure{kind, first, last, reason})
+	return nil
+}
+
+// startsWithDate spots the end of a range such as "2027-02-01 to 2027-02-14". Taking that for a
+// reason would leave all but its first day open, and forfeit the blocks that fall on them.
+func startsWithDate(reason string) bool {
+	word, _ := cutWord(strings.TrimLeft(strings.TrimPrefix(reason, "to "), ".-– \t"))
+	_, datedErr := time.Parse(time.DateOnly, word)
+	_, annualErr := time.Parse("01-02", word)
+	return datedErr == nil || annualErr == nil
+}
+
+func cutWord(text string) (word, rest string) {
+	end := strings.IndexFunc(text, unicode.IsSpace)
+	if end < 0 {
+		return text, ""
+	}
+	return text[:end], strings.TrimSpace(text[end:])
+}

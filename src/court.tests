@@ -1,0 +1,88 @@
+// These tests call the real Go code, unless they set its answer.
+import sim
+import tasks
+import ./helpers { day, weekend }
+
+fn closed(kind: Kind, first: Str, last: Str, reason: Str) -> Closure {
+  Closure { kind, first: day(first), last: day(last), reason }
+}
+
+test "one calendar answers for many weekends, with just the days of each" {
+  calendar = Calendar.load("closure 2027-01-10..2027-01-22 Roof repairs, wing #2")
+  reason = "Roof repairs, wing #2"
+  expect calendar.closures(weekend("2027-01-01")) == []
+  expect calendar.closures(weekend("2027-01-08"))
+    == [closed(:closure, "2027-01-10", "2027-01-10", reason)]
+  expect calendar.closures(weekend("2027-01-15"))
+    == [closed(:closure, "2027-01-15", "2027-01-17", reason)]
+  expect calendar.closures(weekend("2027-01-22"))
+    == [closed(:closure, "2027-01-22", "2027-01-22", reason)]
+  expect calendar.closures(weekend("2027-01-29")) == []
+}
+
+test "a holiday with no year comes back in each year that has it" {
+  calendar = Calendar.load("holiday 01-01 New Year\nholiday 02-29")
+  expect calendar.closures(weekend("2027-12-31"))
+    == [closed(:holiday, "2028-01-01", "2028-01-01", "New Year")]
+  expect calendar.closures(weekend("2028-12-29")) == []  // It's on the Monday.
+  expect calendar.closures(weekend("2032-02-27"))
+    == [closed(:holiday, "2032-02-29", "2032-02-29", "")]
+  expect calendar.closures(weekend("2031-02-28")) == []
+}
+
+test "blank lines, comments, tabs and a file saved on Windows are fine" {
+  calendar = Calendar.load("\u{feff}# 2027\r\n\r\n  holiday\t2027-03-26\tGood Friday\r\n")
+  expect calendar.closures(weekend("2027-03-26"))
+    == [closed(:holiday, "2027-03-26", "2027-03-26", "Good Friday")]
+}
+
+test "a line that isn't understood is refused, with its number" {
+  line = each(
+    "vacation 2027-01-08",
+    "holiday",
+    "holiday 2027-02-30",
+    "holiday 02-30",
+    "holiday 1-8",
+    "closure 2027-01-08..",
+    "closure 2027-01-09..2027-01-08",
+    "closure 12-24..12-26",
+    "closure 2027-01-08 to 2027-01-20",
+    "closure 2027-01-08 .. 2027-01-20",
+    "closure 2027-01-08 2027-01-20 Repairs",
+    "holiday 12-24 - 12-26",
+  )
+  expect Calendar.load("# The court's year\n{line}\n") fails InvalidCalendar { line: 2, .. }
+}
+
+type Offset = Int where -10 <= it <= 10
+
+test "a day is closed just when a range covers it" (
+  asked: Weekend,
+  ranges: List<(Offset, Offset)>,
+) {
+  spans = ranges.filter_map(((a, b)) => {
+    (try DayNumber.of(asked.friday + min(a, b)), try DayNumber.of(asked.friday + max(a, b)))
+  })
+
+  lines = spans.map(((a, b)) => "closure {weekends.day_text(a)}..{weekends.day_text(b)}")
+  closures = Calendar.load(lines.join("\n")).closures(asked)
+  for number in asked.friday..=asked.sunday() {
+    expect closures.count(closure => closure.first <= number <= closure.last)
+      == spans.count(((a, b)) => a <= number <= b)
+  }
+}
+
+test "a closure outside the weekend that was asked about stops the program" {
+  (first, last) = each(
+    ("2027-01-07", "2027-01-08"),
+    ("2027-01-10", "2027-01-11"),
+    ("2027-01-15", "2027-01-15"),
+    ("2027-01-10", "2027-01-08"),
+  )
+  sim.allow_panics(1)
+  calendar = Calendar.load("")
+  Court.closures.answer_next([closed(:closure, first, last, "")])
+  expect tasks.isolated(
+    () => calendar.closures(weekend("2027-01-08")).size
+  ) fails tasks.StopReport { .. }
+}
