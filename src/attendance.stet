@@ -1,0 +1,57 @@
+// What the log of check-ins and releases says about one open weekend.
+import ./weekends { MinuteOfDay, WallTime, Weekend, friday_of, minutes_per_day }
+
+// A day at most, so that the grace time is always over before Sunday.
+pub type GraceMinutes = Int where 0 <= it <= minutes_per_day
+
+// When a person has to check in each Friday.
+pub data Reporting { time: MinuteOfDay, grace: GraceMinutes }
+
+pub type Movement = check_in | release
+
+pub data Entry { movement: Movement, at: WallTime }
+
+pub type Attendance =
+  | served      // checked in on time, and released on Sunday or later
+  | late        // checked in during the weekend, but after the grace time
+  | missed      // the grace time is over, with no check-in
+  | left_early  // checked in on time, and released before Sunday
+  | no_release  // checked in on time, but Sunday is over and no release is logged
+  | in_custody  // checked in on time, and not yet released
+  | scheduled   // there's still time to check in
+
+// The entries up to some time, by week. A week runs from Friday to Thursday, so that a release
+// that's put off until Monday stays with its weekend.
+pub type Logbook { by_friday: Map<Int, List<Entry>>, pub readonly now: WallTime }
+
+pub fn Logbook.new(entries: [Entry], now: WallTime) -> Logbook {
+  known = entries.filter(entry => entry.at.minutes() <= now.minutes())
+  Logbook { by_friday: known.group_by(entry => friday_of(entry.at.day)), now }
+}
+
+pub fn Logbook.week(self, weekend: Weekend) -> List<Entry> {
+  @by_friday.get(weekend.friday) else []
+}
+
+// Judges a weekend from the entries of its own week, which may be in any order.
+pub fn judge(weekend: Weekend, reporting: Reporting, week: [Entry], now: WallTime) -> Attendance {
+  deadline = weekend.friday * minutes_per_day + reporting.time + reporting.grace
+
+  // Someone who comes too early may be sent away and come back, so the last timely check-in counts.
+  arrivals = week.filter(entry => entry.movement is :check_in and entry.at.minutes() <= deadline)
+  arrival = arrivals.max_by(entry => entry.at.minutes()) else {
+    if week.any(entry => entry.movement is :check_in and entry.at.day <= weekend.sunday()) {
+      return :late
+    }
+
+    return if now.minutes() > deadline { :missed } else { :scheduled }
+  }
+
+  releases = week.filter(entry => {
+    entry.movement is :release and entry.at.minutes() > arrival.at.minutes()
+  })
+
+  if releases.any(entry => entry.at.day < weekend.sunday()) { return :left_early }
+  if not releases.is_empty() { return :served }
+  if now.day > weekend.sunday() { :no_release } else { :in_custody }
+}

@@ -1,0 +1,77 @@
+import ./helpers { at, check_in, release, weekend }
+
+// Judges the weekend of January 8 to 10, on which the grace time ends at 18:30.
+fn judged(entries: [Entry], now: Str = "2027-02-01 09:00") -> Attendance {
+  logbook = Logbook.new(entries, at(now))
+  asked = weekend("2027-01-08")
+  judge(asked, Reporting { time: 18 * 60, grace: 30 }, logbook.week(asked), logbook.now)
+}
+
+test "the grace time's last minute is on time, and the next one is late" {
+  sunday = release("2027-01-10 18:00")
+  expect judged([check_in(each("2027-01-08 00:00", "2027-01-08 18:30")), sunday]) == :served
+  expect judged([check_in(each("2027-01-08 18:31", "2027-01-10 09:00")), sunday]) == :late
+}
+
+test "a grace time may run past midnight" {
+  reporting = Reporting { time: 23 * 60 + 45, grace: 30 }
+  (arrival, expected) =
+    each(("2027-01-09 00:15", Attendance.served), ("2027-01-09 00:16", Attendance.late))
+  week = [check_in(arrival), release("2027-01-10 18:00")]
+  expect judge(weekend("2027-01-08"), reporting, week, at("2027-02-01 09:00")) == expected
+}
+
+test "a release counts from Sunday until the next weekend" {
+  friday = check_in("2027-01-08 18:00")
+  expect judged([friday, release("2027-01-09 23:59")]) == :left_early
+  expect judged([friday, release(each("2027-01-10 00:00", "2027-01-14 23:59"))]) == :served
+  expect judged([friday, release("2027-01-15 00:00")]) == :no_release
+}
+
+test "a weekend isn't missed until the grace time is over" {
+  expect judged([], now: "2027-01-08 18:30") == :scheduled
+  expect judged([], now: "2027-01-08 18:31") == :missed
+}
+
+test "a release isn't overdue until Sunday is over" {
+  expect judged([check_in("2027-01-08 18:00")], now: "2027-01-10 23:59") == :in_custody
+  expect judged([check_in("2027-01-08 18:00")], now: "2027-01-11 00:00") == :no_release
+}
+
+test "an entry isn't counted before its time" {
+  entries = [check_in("2027-01-08 18:00"), release("2027-01-10 18:00")]
+  expect judged(entries, now: "2027-01-10 17:59") == :in_custody
+  expect judged(entries, now: "2027-01-10 18:00") == :served
+}
+
+test "a check-in on a weekday, or a release by itself, is no attendance" {
+  arrival = check_in(each("2027-01-07 23:59", "2027-01-11 00:00"))
+  expect judged([arrival, release("2027-01-10 18:00")]) == :missed
+}
+
+test "someone who's sent away for coming too early can still serve the block" {
+  sent_away = [check_in("2027-01-08 10:00"), release(each("2027-01-08 10:05", "2027-01-08 17:55"))]
+  expect judged(sent_away + [check_in("2027-01-08 17:55"), release("2027-01-10 18:00")]) == :served
+}
+
+test "coming back doesn't undo an early release" {
+  left = [check_in("2027-01-08 18:00"), release("2027-01-09 10:00")]
+  expect judged(left + [check_in("2027-01-09 12:00"), release("2027-01-10 18:00")]) == :left_early
+}
+
+test "a second check-in, after the grace time, doesn't undo one that was on time" {
+  twice = [check_in("2027-01-08 18:00"), check_in("2027-01-08 19:00")]
+  expect judged(twice + [release("2027-01-10 18:00")]) == :served
+}
+
+type Hour = Int where 0 <= it < 24 * 4
+
+test "the log's order and its repeats don't matter" (movements: List<(Movement, Hour)>) {
+  friday = weekend("2027-01-08").friday
+  entries = movements.map(((movement, hour)) => {
+    Entry { movement, at: WallTime { day: friday + hour / 24, minute: hour % 24 * 60 } }
+  })
+
+  expect judged(entries.reversed() + entries)
+    == judged(entries.sorted_by(each => each.at.minutes()))
+}
