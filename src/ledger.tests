@@ -1,0 +1,81 @@
+import ./attendance { Entry }
+import ./helpers { at, check_in, release, weekend }
+
+// Tallies a sentence of two days a block, with the grace time ending at 18:30.
+fn tallied(
+  days: Days,
+  entries: [Entry],
+  now: Str,
+  closed: Str = "",
+  start: Str = "2027-01-08",
+) -> Ledger {
+  reporting = Reporting { time: 18 * 60, grace: 30 }
+  sentence = Sentence { days, days_per_block: 2, start: weekend(start), reporting }
+  Ledger.tally(sentence, Logbook.new(entries, at(now)), Calendar.load(closed))
+}
+
+fn Ledger.credits(self) -> List<Int> { @blocks.map(block => block.credit) }
+
+// A log of the weekends of January 8, 15 and 22, with the second check-in at this time.
+fn three_weekends(second_check_in: Str) -> List<Entry> {
+  [
+    check_in("2027-01-08 18:00"),
+    release("2027-01-10 18:00"),
+    check_in("2027-01-15 {second_check_in}"),
+    release("2027-01-17 18:00"),
+    check_in("2027-01-22 18:00"),
+    release("2027-01-24 18:00"),
+  ]
+}
+
+test "a sentence that hasn't begun is all scheduled" {
+  ledger = tallied(5, [], "2027-01-07 09:00")
+  expect ledger.blocks.map(block => block.status) == List.filled(3, Status.open(:scheduled))
+  expect ledger.days_served == 0 and ledger.days_left() == 5
+  expect ledger.last_weekend() == weekend("2027-01-22")
+}
+
+test "a late check-in forfeits its own block, and adds one weekend" {
+  on_time = tallied(8, three_weekends("18:30"), "2027-01-25 09:00")
+  expect on_time.credits() == [2, 2, 2, 0] and on_time.last_weekend() == weekend("2027-01-29")
+
+  late = tallied(8, three_weekends("18:31"), "2027-01-25 09:00")
+  expect late.credits() == [2, 0, 2, 0, 0] and late.last_weekend() == weekend("2027-02-05")
+  expect late.blocks[1].status == :open(:late)
+}
+
+test "a closed weekend is neither forfeited nor counted, whatever the log says" {
+  entries = three_weekends(each("18:00", "23:00"))
+  ledger = tallied(6, entries, "2027-01-25 09:00", closed: "holiday 2027-01-17")
+  expect ledger.blocks[1].status is :postponed(_)
+  expect ledger.credits() == [2, 0, 2, 0] and ledger.last_weekend() == weekend("2027-01-29")
+}
+
+test "the finish moves past any run of closed weekends" {
+  closed = "closure 2027-01-01..2027-01-08\nclosure 2027-01-24..2027-02-05\nholiday 02-13"
+  expect tallied(4, [], "2027-01-07 09:00", closed).last_weekend() == weekend("2027-02-19")
+}
+
+test "the last block earns only what's left, and a weekend after it earns nothing" {
+  ledger = tallied(3, three_weekends("18:00"), "2027-06-01 09:00")
+  expect ledger.credits() == [2, 1] and ledger.days_left() == 0
+  expect ledger.last_weekend() == weekend("2027-01-15")
+}
+
+test "a block that's under way is counted on, but not yet credited" {
+  ledger = tallied(2, [check_in("2027-01-08 18:00")], "2027-01-09 09:00")
+  expect ledger.credits() == [0] and ledger.days_left() == 2
+}
+
+test "a sentence can't run past the last date" {
+  expect tallied(4, [], "2027-01-07 09:00", start: "9999-12-17").blocks.size == 2
+  expect tallied(5, [], "2027-01-07 09:00", start: "9999-12-17") fails NeverEnds {}
+  expect tallied(Int.max_value(), [], "2027-01-07 09:00", start: "9999-01-01") fails NeverEnds {}
+  expect tallied(
+    1,
+    [],
+    "2027-01-07 09:00",
+    "closure 9999-01-01..9999-12-31",
+    "9999-01-01",
+  ) fails NeverEnds {}
+}
