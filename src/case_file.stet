@@ -1,0 +1,91 @@
+// Reads one person's case: the terms of their sentence, and their check-ins and releases.
+import ./attendance { Entry, GraceMinutes, Reporting }
+import ./ledger { Days, Sentence }
+import ./weekends { MinuteOfDay, WallTime, Weekend }
+
+pub data Case { sentence: Sentence, entries: List<Entry> }
+
+// A line begins with one of these words. Each but `in` and `out` has to come exactly once.
+pub table Key   | word: Str       | takes: Str {
+  sentence_days | "sentence-days" | "a whole number of days, at least 1"
+  block_days    | "block-days"    | "a whole number of days, at least 1"
+  start         | "start"         | "the date of a Friday, as in 2027-01-08"
+  report_time   | "report-time"   | "a time, as in 18:00"
+  grace_minutes | "grace-minutes" | "a whole number of minutes, from 0 to 1440"
+  check_in      | "in"            | "a date and a time, as in 2027-01-08 18:00"
+  release       | "out"           | "a date and a time, as in 2027-01-10 18:00"
+}
+
+pub type Mistake = unknown_word | bad_value(Key) | repeated(Key)
+
+pub type InvalidCase = at_line(Int, Mistake) | missing(Key)
+
+pub fn InvalidCase.message(self) -> Text {
+  match self {
+    :missing(key) => "there's no {key.word} line"
+    :at_line(number, :bad_value(key)) => "line {number}: \"{key.word}\" takes {key.takes}"
+    :at_line(number, :repeated(key)) => "line {number}: there's already a {key.word} line"
+    :at_line(number, :unknown_word) => {
+      "line {number}: expected one of {Key.all.map(key => key.word).join(", ")}"
+    }
+  }
+}
+
+// What has been read so far.
+type Draft {
+  days: Days? = none,
+  days_per_block: Days? = none,
+  start: Weekend? = none,
+  report_time: MinuteOfDay? = none,
+  grace: GraceMinutes? = none,
+  entries: List<Entry> = [],
+}
+
+fn set_once<T>(edit term: T?, key: Key, take value: T?) {
+  if value is none { fail Mistake.bad_value(key) }
+  if term is not none { fail Mistake.repeated(key) }
+  term = value
+}
+
+fn parse_days(text: Str) -> Days? { Days.of(try text.to_int()) }
+
+fn parse_grace(text: Str) -> GraceMinutes? { GraceMinutes.of(try text.to_int()) }
+
+fn parse_start(text: Str) -> Weekend? { Weekend.starting(try weekends.parse_day(text)) }
+
+fn Draft.add(edit self, word: Str, value: Str) {
+  key = Key.all.first_where(each => each.word == word) else fail Mistake.unknown_word
+  match key {
+    :sentence_days => set_once(edit @days, key, parse_days(value))
+    :block_days => set_once(edit @days_per_block, key, parse_days(value))
+    :start => set_once(edit @start, key, parse_start(value))
+    :report_time => set_once(edit @report_time, key, weekends.parse_minute(value))
+    :grace_minutes => set_once(edit @grace, key, parse_grace(value))
+    :check_in | :release => {
+      at = WallTime.parse(value) else fail Mistake.bad_value(key)
+      @entries.push(Entry { movement: if key is :check_in { :check_in } else { :release }, at })
+    }
+  }
+}
+
+pub fn parse(text: Str) -> Case {
+  var draft = Draft {}
+  for index, line in text.trim_prefix("\u{feff}").lines() {
+    (content, _comment) = line.cut('#')
+    words = content.words().list()
+    word = words.first() else continue
+    draft.add(word, words[1..].join(" ")) catch e { fail InvalidCase.at_line(index + 1, e) }
+  }
+
+  sentence = Sentence {
+    days: draft.days else fail InvalidCase.missing(:sentence_days),
+    days_per_block: draft.days_per_block else fail InvalidCase.missing(:block_days),
+    start: draft.start else fail InvalidCase.missing(:start),
+    reporting: Reporting {
+      time: draft.report_time else fail InvalidCase.missing(:report_time),
+      grace: draft.grace else fail InvalidCase.missing(:grace_minutes),
+    },
+  }
+
+  Case { sentence, entries: draft.entries }
+}
