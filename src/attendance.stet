@@ -11,6 +11,13 @@ pub type Movement = check_in | release
 
 pub data Entry { movement: Movement, at: WallTime }
 
+pub fn Entry.is_known(self, now: WallTime) -> Bool { @at.minutes() <= now.minutes() }
+
+// The word that a case file and a report use for it.
+pub fn Entry.word(self) -> Str {
+  if @movement is :check_in { "in" } else { "out" }
+}
+
 pub type Attendance =
   | served      // checked in on time, and released on Sunday or later
   | late        // checked in during the weekend, but after the grace time
@@ -25,7 +32,7 @@ pub type Attendance =
 pub type Logbook { by_friday: Map<Int, List<Entry>>, pub readonly now: WallTime }
 
 pub fn Logbook.new(entries: [Entry], now: WallTime) -> Logbook {
-  known = entries.filter(entry => entry.at.minutes() <= now.minutes())
+  known = entries.filter(entry => entry.is_known(now))
   Logbook { by_friday: known.group_by(entry => friday_of(entry.at.day)), now }
 }
 

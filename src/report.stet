@@ -1,0 +1,88 @@
+// Writes a case's ledger out for the clerk.
+import printf
+import unicode
+import ./attendance { Attendance, Entry, Logbook }
+import ./court { Closure }
+import ./ledger { Block, Ledger }
+import ./weekends { Weekend, day_text, friday_of, minute_text }
+
+table attendance_text(seen: Attendance) -> Str {
+  :served     => "served"
+  :late       => "forfeited, late"
+  :missed     => "forfeited, no check-in"
+  :left_early => "forfeited, left early"
+  :no_release => "no release logged"
+  :in_custody => "in custody"
+  :scheduled  => "scheduled"
+}
+
+fn entry_text(entry: Entry, weekend: Weekend) -> Text {
+  day_name =
+    ["Fri", "Sat", "Sun"].get(entry.at.day - weekend.friday) else return "{entry.word()} {entry.at}"
+  "{entry.word()} {day_name} {minute_text(entry.at.minute)}"
+}
+
+fn closure_text(closure: Closure) -> Text {
+  if closure.reason.is_empty() {
+    closure.kind.name
+  } else {
+    "{closure.kind.name}: {closure.reason}"
+  }
+}
+
+fn details(block: Block, logbook: Logbook) -> Text {
+  closures = if block.status is :postponed(found) { found.map(closure_text) } else { [] }
+  entries = logbook.week(block.weekend).sorted_by(entry => entry.at.minutes())
+  (closures + entries.map(entry => entry_text(entry, block.weekend))).join(", ")
+}
+
+fn block_table(tally: Ledger, logbook: Logbook) -> Text {
+  // Going backward, the next open weekend is the last one seen.
+  var rows = List<List<Text>>(), next_open = tally.last_weekend()
+  for block in reverse tally.blocks {
+    if block.status is :open(_) { next_open = block.weekend }
+    status: Text = match block.status {
+      :postponed(_) => "postponed to {day_text(next_open.friday)}"
+      :open(seen) => attendance_text(seen)
+    }
+
+    rows.push([day_text(block.weekend.friday), status, "{block.credit}", details(block, logbook)])
+  }
+
+  rows.push(["Friday", "Status", "Days", "Details"])
+  rows.reverse()
+  unicode.format_table(rows, [:left, :left, :right])
+}
+
+// Says why an entry is in no block's row. It may be a mistyped date, so it's never just dropped.
+fn why_left_out(entry: Entry, tally: Ledger, logbook: Logbook) -> Str? {
+  if not entry.is_known(logbook.now) { return "is after the time of this report" }
+  if entry.at.day < tally.sentence.start.friday { return "is before the first weekend" }
+  if friday_of(entry.at.day) > tally.last_weekend().friday { return "is after the last weekend" }
+  none
+}
+
+fn summary(tally: Ledger) -> Text {
+  sentence = tally.sentence
+  days = sentence.days.with_noun("day", "days")
+  grace = sentence.reporting.grace.with_noun("minute", "minutes")
+  outlook = if tally.days_left() == 0 { "complete" } else { "projected" }
+  """
+    Sentence:      {days}, {sentence.days_per_block} for each block
+    Check-in:      Friday {minute_text(sentence.reporting.time)}, with {grace} of grace
+    Days served:   {tally.days_served}
+    Days left:     {tally.days_left()}
+    Last weekend:  {tally.last_weekend()} ({outlook})
+    """
+}
+
+pub fn write(title: Str, tally: Ledger, logbook: Logbook, entries: [Entry]) -> Text {
+  var text = "{printf.replace_control_chars(title)}, as of {logbook.now}\n{summary(tally)}\n\n"
+  text.add(block_table(tally, logbook))
+  for entry in entries {
+    reason = why_left_out(entry, tally, logbook) else continue
+    text.add("Not counted: {entry.word()} {entry.at} {reason}\n")
+  }
+
+  text
+}

@@ -1,0 +1,75 @@
+import ./attendance { Reporting }
+import ./court { Calendar }
+import ./helpers { at, check_in, release, weekend }
+import ./ledger { Days, Sentence }
+
+fn reported(days: Days, entries: [Entry], now: Str, closed: Str = "", title: Str = "dana") -> Text {
+  reporting = Reporting { time: 18 * 60, grace: 30 }
+  sentence = Sentence { days, days_per_block: 2, start: weekend("2027-01-08"), reporting }
+  logbook = Logbook.new(entries, at(now))
+  write(title, Ledger.tally(sentence, logbook, Calendar.load(closed)), logbook, entries)
+}
+
+test "every status has its row, with what it rests on" {
+  entries = [
+    release("2027-01-11 08:00"),
+    check_in("2027-01-08 17:55"),
+    check_in("2027-01-15 18:31"),
+    check_in("2027-01-22 18:00"),
+    check_in("2027-02-12 18:00"),
+    release("2027-02-13 07:00"),
+    check_in("2027-02-19 18:00"),
+    check_in("2027-02-26 18:00"),
+  ]
+  closed = "closure 2027-01-24..2027-01-29 Roof repairs\nholiday 01-31"
+  expect reported(5, entries, "2027-02-27 09:00", closed) == """
+    dana, as of 2027-02-27 09:00
+    Sentence:      5 days, 2 for each block
+    Check-in:      Friday 18:00, with 30 minutes of grace
+    Days served:   2
+    Days left:     3
+    Last weekend:  2027-03-05 to 2027-03-07 (projected)
+
+    Friday      Status                   Days  Details
+    2027-01-08  served                      2  in Fri 17:55, out 2027-01-11 08:00
+    2027-01-15  forfeited, late             0  in Fri 18:31
+    2027-01-22  postponed to 2027-02-05     0  closure: Roof repairs, in Fri 18:00
+    2027-01-29  postponed to 2027-02-05     0  closure: Roof repairs, holiday
+    2027-02-05  forfeited, no check-in      0
+    2027-02-12  forfeited, left early       0  in Fri 18:00, out Sat 07:00
+    2027-02-19  no release logged           0  in Fri 18:00
+    2027-02-26  in custody                  0  in Fri 18:00
+    2027-03-05  scheduled                   0
+
+    """
+}
+
+test "entries that are in no block are listed" {
+  entries = [
+    check_in("2027-01-07 23:59"),
+    check_in("2027-01-08 18:00"),
+    release("2027-01-14 23:59"),
+    check_in("2027-01-15 00:00"),
+    release("2072-01-17 18:00"),
+  ]
+  expect reported(1, entries, "2027-02-01 09:00") == """
+    dana, as of 2027-02-01 09:00
+    Sentence:      1 day, 2 for each block
+    Check-in:      Friday 18:00, with 30 minutes of grace
+    Days served:   1
+    Days left:     0
+    Last weekend:  2027-01-08 to 2027-01-10 (complete)
+
+    Friday      Status  Days  Details
+    2027-01-08  served     1  in Fri 18:00, out 2027-01-14 23:59
+    Not counted: in 2027-01-07 23:59 is before the first weekend
+    Not counted: in 2027-01-15 00:00 is after the last weekend
+    Not counted: out 2072-01-17 18:00 is after the time of this report
+
+    """
+}
+
+test "a reason or a file's name can't send commands to the terminal" {
+  text = reported(1, [], "2027-01-07 09:00", "holiday 01-08 \u{1b}[2J", "\u{1b}[2J")
+  expect not text.has(0x1b) and text.count("[2J") == 2
+}
