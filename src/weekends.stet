@@ -39,6 +39,11 @@ pub WallTime is Shown {
   fn text(self) -> Text { "{day_text(@day)} {minute_text(@minute)}" }
 }
 
+pub WallTime is FromText {
+  misfit = "must be a date and a time, as in 2027-01-11T09:00"
+  fn read(text: Str) -> WallTime? { WallTime.parse(text) }
+}
+
 // Counts from the start of 1970, so that times can be compared.
 pub fn WallTime.minutes(self) -> Int { @day * minutes_per_day + @minute }
 
