@@ -32,6 +32,15 @@ pub type Attendance =
 pub type Logbook { by_friday: Map<Int, List<Entry>>, pub readonly now: WallTime }
 
 pub fn Logbook.new(entries: [Entry], now: WallTime) -> Logbook {
+  // A weekend is given all of its own week's entries so far, and none from any other week.
+  claim result.now == now
+  claim every weekend: Weekend, entry: Entry {
+    result.week(weekend).has(entry)
+      == (entries.has(entry)
+        and weekend.friday <= entry.at.day < weekend.friday + 7
+        and not is_before(now, entry.at))
+  }
+
   known = entries.filter(entry => entry.is_known(now))
   Logbook { by_friday: known.group_by(entry => friday_of(entry.at.day)), now }
 }
@@ -40,8 +49,52 @@ pub fn Logbook.week(self, weekend: Weekend) -> List<Entry> {
   @by_friday.get(weekend.friday) else []
 }
 
+spec fn is_before(a: WallTime, b: WallTime) -> Bool {
+  a.day < b.day or (a.day == b.day and a.minute < b.minute)
+}
+
+spec fn is_past_grace(at: WallTime, weekend: Weekend, reporting: Reporting) -> Bool {
+  (at.day - weekend.friday) * 24 * 60 + at.minute - reporting.time > reporting.grace
+}
+
+spec fn is_timely(entry: Entry, weekend: Weekend, reporting: Reporting) -> Bool {
+  entry.movement is :check_in and not is_past_grace(entry.at, weekend, reporting)
+}
+
+// Whether a release is logged on Sunday or later, and none between this check-in and Sunday.
+spec fn is_held_until_sunday(arrival: Entry, weekend: Weekend, week: [Entry]) -> Bool {
+  (any entry in week {
+    entry.movement is :release and entry.at.day >= weekend.friday + 2
+  })
+    and every entry in week {
+      if entry.movement is :release and is_before(arrival.at, entry.at) {
+        entry.at.day >= weekend.friday + 2
+      }
+    }
+}
+
 // Judges a weekend from the entries of its own week, which may be in any order.
 pub fn judge(weekend: Weekend, reporting: Reporting, week: [Entry], now: WallTime) -> Attendance {
+  claim (result is :served) == any entry in week {
+    is_timely(entry, weekend, reporting) and is_held_until_sunday(entry, weekend, week)
+  }
+
+  spec came_on_time = any entry in week { is_timely(entry, weekend, reporting) }
+  spec came = any entry in week {
+    entry.movement is :check_in and entry.at.day < weekend.friday + 3
+  }
+
+  claim (result is :late) == (came and not came_on_time)
+  claim (result is :missed) == (not came and is_past_grace(now, weekend, reporting))
+  claim (result is :scheduled) == (not came and not is_past_grace(now, weekend, reporting))
+
+  // Nobody is said to have left early unless the log has a release before Sunday.
+  claim if result is :left_early {
+    any entry in week {
+      entry.movement is :release and entry.at.day < weekend.friday + 2
+    }
+  }
+
   deadline = weekend.friday * minutes_per_day + reporting.time + reporting.grace
 
   // Someone who comes too early may be sent away and come back, so the last timely check-in counts.
