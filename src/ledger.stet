@@ -1,6 +1,6 @@
 // Lays a sentence out over the court's calendar, a weekend at a time, and credits the days served.
 import ./attendance { Attendance, Logbook, Reporting, judge }
-import ./court { Calendar, Closure }
+import ./court { Calendar, Closure, Court }
 import ./weekends { Weekend }
 
 pub type Days = Int where it >= 1
@@ -17,13 +17,35 @@ pub type Ledger {
   pub readonly blocks: List<Block>,
   pub readonly days_served: Int,
 }
+  claim 0 <= @days_served <= @sentence.days
+  claim @days_served == @blocks.sum(block => block.credit)
+  // Each served block keeps its days, whatever became of the others.
+  claim @days_served == min(@sentence.days, @blocks.count(is_served) * @sentence.days_per_block)
+  claim every block in @blocks {
+    (block.credit > 0) == is_served(block) and 0 <= block.credit <= @sentence.days_per_block
+  }
+  // No weekend is skipped, and the last is an open one that's needed to finish the sentence.
+  claim every at in 0..@blocks.size {
+    @blocks[at].weekend.friday == @sentence.start.friday + 7 * at
+  }
+  claim @blocks.size > 0 and is_served_or_ahead(@blocks[@blocks.size - 1])
+  claim @blocks.count(is_served_or_ahead) * @sentence.days_per_block >= @sentence.days
+  claim (@blocks.count(is_served_or_ahead) - 1) * @sentence.days_per_block < @sentence.days
+
+spec fn is_postponed(block: Block) -> Bool { block.status is :postponed(_) }
+
+spec fn is_served(block: Block) -> Bool { block.status == :open(:served) }
+
+spec fn is_served_or_ahead(block: Block) -> Bool {
+  block.status is :open(seen) and seen is not (:late | :missed | :left_early | :no_release)
+}
 
 // The sentence wouldn't be over by the end of the year 9999.
 pub data NeverEnds {}
 
 // Whether the projection counts on this block. It supposes that each one still ahead will be
 // served.
-pub fn Status.is_counted_on(self) -> Bool { self is :open(:served | :in_custody | :scheduled) }
+fn Status.is_counted_on(self) -> Bool { self is :open(:served | :in_custody | :scheduled) }
 
 fn status_of(
   weekend: Weekend,
@@ -37,9 +59,42 @@ fn status_of(
 }
 
 pub fn Ledger.tally(sentence: Sentence, logbook: Logbook, calendar: Calendar) -> Ledger {
+  claim if succeeds { result.sentence == sentence }
+
+  // The calendar is asked about each block's weekend, and a block is postponed just if it's closed.
+  claim if succeeds {
+    Court.closures.calls.map(call => call.args.weekend) == result.blocks.map(block => block.weekend)
+  }
+
+  claim if succeeds {
+    Court.closures.calls.map(call => call.result != []) == result.blocks.map(is_postponed)
+  }
+
+  // An open weekend is judged by its own week's entries alone.
+  claim if succeeds {
+    every block in result.blocks {
+      if block.status is :open(seen) {
+        seen == judge(block.weekend, sentence.reporting, logbook.week(block.weekend), logbook.now)
+      }
+    }
+  }
+
+  // It gives up only after it has tried every weekend that there is.
+  claim if fails {
+    sentence.start.friday + 7 * Court.closures.calls.size + 2 > weekends.last_day
+  }
+
   var blocks = List<Block>(), weekend = sentence.start
   var days_served = 0, days_to_plan: Int = sentence.days
   loop {
+    invariant days_to_plan
+      == sentence.days - blocks.count(is_served_or_ahead) * sentence.days_per_block
+    invariant days_served == blocks.count(is_served) * sentence.days_per_block
+    invariant 0 < days_to_plan <= sentence.days - days_served
+    invariant Court.closures.calls.map(call => call.args.weekend)
+      == blocks.map(block => block.weekend)
+    invariant Court.closures.calls.map(call => call.result != []) == blocks.map(is_postponed)
+
     status = status_of(weekend, sentence.reporting, logbook, calendar)
     if status.is_counted_on() { days_to_plan -= min(sentence.days_per_block, days_to_plan) }
 
@@ -54,6 +109,19 @@ pub fn Ledger.tally(sentence: Sentence, logbook: Logbook, calendar: Calendar) ->
   }
 }
 
-pub fn Ledger.days_left(self) -> Int { @sentence.days - @days_served }
+pub fn Ledger.days_left(self) -> Int {
+  claim result >= 0 and @days_served + result == @sentence.days
 
-pub fn Ledger.last_weekend(self) -> Weekend { @blocks[@blocks.size - 1].weekend }
+  @sentence.days - @days_served
+}
+
+pub fn Ledger.last_weekend(self) -> Weekend {
+  claim every block in @blocks {
+    block.weekend.friday <= result.friday
+      and if block.weekend == result { block.status is :open(_) }
+  }
+
+  claim any block in @blocks { block.weekend == result }
+
+  @blocks[@blocks.size - 1].weekend
+}

@@ -10,7 +10,7 @@ pub data WallTime { day: DayNumber, minute: MinuteOfDay }
 // Day 1, January 2, 1970, was a Friday. The Sunday has to be a date too.
 pub data Weekend { friday: DayNumber } where friday.floor_mod(7) == 1, friday + 2 <= last_day
 
-const last_day = 2_932_896  // December 31, 9999
+pub const last_day = 2_932_896  // December 31, 9999
 
 // Reads a date such as 2027-01-08.
 pub fn parse_day(text: Str) -> DayNumber? { Date.parse(text)?.day_number() }
