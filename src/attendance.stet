@@ -88,6 +88,14 @@ pub fn judge(weekend: Weekend, reporting: Reporting, week: [Entry], now: WallTim
   claim (result is :missed) == (not came and is_past_grace(now, weekend, reporting))
   claim (result is :scheduled) == (not came and not is_past_grace(now, weekend, reporting))
 
+  spec is_unreleased = any entry in week {
+    is_timely(entry, weekend, reporting)
+      and not week.any(other => other.movement is :release and is_before(entry.at, other.at))
+  }
+
+  claim (result is :in_custody) == (is_unreleased and now.day < weekend.friday + 3)
+  claim (result is :no_release) == (is_unreleased and now.day >= weekend.friday + 3)
+
   // Nobody is said to have left early unless the log has a release before Sunday.
   claim if result is :left_early {
     any entry in week {
