@@ -1,0 +1,44 @@
+#!/bin/sh
+# Runs the built program, $PROGRAM, on the longest sentence that the dates allow, and on a session
+# of many cases.
+set -eu
+examples=$(dirname "$0")/../examples
+
+# Every weekend from the year 1 to 9999 is served, but for one in each century, which is closed.
+python3 - <<'END'
+from datetime import date
+
+fridays = range(date(1, 1, 5).toordinal(), date(9999, 12, 25).toordinal(), 7)
+closed = fridays[::5218]
+with open("calendar", "w") as calendar:
+    for friday in closed:
+        print("closure", date.fromordinal(friday), file=calendar)
+
+days = 2 * (len(fridays) - len(closed))
+with open("longest", "w") as case:
+    print(f"sentence-days {days}\nblock-days 2\nstart 0001-01-05", file=case)
+    print("report-time 18:00\ngrace-minutes 30", file=case)
+    for friday in fridays:
+        print(f"in {date.fromordinal(friday)} 18:00\nout {date.fromordinal(friday + 2)} 18:00", file=case)
+
+with open("expected", "w") as expected:
+    print(f"Days served:   {days}\nDays left:     0", file=expected)
+    print("Last weekend:  9999-12-24 to 9999-12-26 (complete)", file=expected)
+END
+
+"$PROGRAM" --calendar calendar --as-of 9999-12-31T00:00 longest > out
+sed -n 4,6p out | diff expected -
+[ "$(grep -c postponed out)" -eq "$(wc -l < calendar)" ]
+
+# One more closed weekend is one too many.
+echo 'closure 9999-12-26' >> calendar
+code=0
+"$PROGRAM" --calendar calendar --as-of 9999-12-31T00:00 longest > out 2> err || code=$?
+[ "$code" = 1 ]
+grep -q "aren't enough open weekends" err
+
+# The calendar comes through a pipe, which can be read only once, and serves every case.
+cp "$examples/dana.txt" dana
+cat "$examples/calendar.txt" |
+  "$PROGRAM" --calendar /dev/stdin --as-of 2027-02-01T09:00 $(yes dana | head -n 2000) > out
+[ "$(grep -c 'postponed to 2027-01-29' out)" -eq 2000 ]
