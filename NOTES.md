@@ -25,3 +25,16 @@ Each has the answer that the program gives today.
 4. A closed weekend is neither forfeited nor counted, and its block moves to the next open one.
 5. The projected last weekend is never a closed one.
 6. Nobody is scheduled for more weekends, or fewer, than their sentence needs.
+
+## Other rules
+- The last block earns only what's left of the sentence, but is still a whole weekend.
+- Times are the jail's wall clock, to the minute. A time with seconds is refused.
+- A check-in is on time from the start of Friday. One on Monday to Thursday is no attendance.
+- An entry belongs to the weekend of the latest Friday, so a release as late as Thursday completes it.
+- If there are several timely check-ins, the last one counts, so being sent away for coming too
+  early costs nothing. Repeated lines change nothing.
+- An entry before the first weekend, after the last one's week or after the report's time isn't
+  counted, and is listed below the table.
+- A calendar's reason can't begin with a date, so that a range written with spaces is refused, and
+  isn't read as one day.
+- A sentence that wouldn't be over by the end of the year 9999 is refused.
