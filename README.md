@@ -63,7 +63,7 @@ for a bad option, calendar or time zone, and with 3 if output was lost.
 - Days served never exceed the sentence, and days served and days left add up to it.
 - Days served are the served blocks times a block's days, up to the sentence. No other block earns any.
 - An open weekend is judged by its own week's entries alone, so a late check-in costs no other block.
-  It's served just when a check-in was on time and the person was then held until Sunday.
+  It's served just when the first release after a timely check-in is on Sunday or later.
 - A block is postponed, and so neither forfeited nor counted, just when the calendar answers with a
   closure for its weekend. No weekend is skipped.
 - The last weekend is one for which the calendar gave no closure, and it's the first by which the
