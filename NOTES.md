@@ -35,6 +35,8 @@ Each has the answer that the program gives today.
   early costs nothing. Repeated lines change nothing.
 - An entry before the first weekend, after the last one's week or after the report's time isn't
   counted, and is listed below the table.
-- A calendar's reason can't begin with a date, so that a range written with spaces is refused, and
-  isn't read as one day.
+- A range written with spaces is refused, and isn't read as one day. So a calendar's reason can't
+  have a date in figures (`2027-01-24`, `1/24/2027`, `01-24`, and so `cells 10-12` too), or `through`
+  or `until` before a day (`24`, `Jan 24`, `Sunday`). Nor can it begin with those two words, or with
+  `to`, `and` or a dash before a day. Other words, as in `Roof, all month`, aren't read.
 - A sentence that wouldn't be over by the end of the year 9999 is refused.

@@ -22,7 +22,7 @@ var (
 	errKind      = errors.New(`expected "holiday" or "closure"`)
 	errDates     = errors.New("expected a date, as in 2027-03-26, 2027-02-01..2027-02-14 or 12-25")
 	errBackwards = errors.New("the last day is before the first")
-	errLooseDate = errors.New("a range is written with no spaces, as in 2027-02-01..2027-02-14")
+	errLooseDate = errors.New("a reason can't name more days: write a range as 2027-02-01..2027-02-14")
 )
 
 // Parse reads a calendar. Apart from blank lines and those that start with #, each line has a kind,
@@ -53,7 +53,7 @@ func (c *Calendar) add(line string) error {
 	}
 
 	dates, reason := cutWord(rest)
-	if startsWithDate(reason) {
+	if namesMoreDays(reason) {
 		return errLooseDate
 	}
 
@@ -76,15 +76,6 @@ func (c *Calendar) add(line string) error {
 	}
 	c.dated = append(c.dated, Closure{kind, first, last, reason})
 	return nil
-}
-
-// startsWithDate spots the end of a range such as "2027-02-01 to 2027-02-14". Taking that for a
-// reason would leave all but its first day open, and forfeit the blocks that fall on them.
-func startsWithDate(reason string) bool {
-	word, _ := cutWord(strings.TrimLeft(strings.TrimPrefix(reason, "to "), ".-– \t"))
-	_, datedErr := time.Parse(time.DateOnly, word)
-	_, annualErr := time.Parse("01-02", word)
-	return datedErr == nil || annualErr == nil
 }
 
 func cutWord(text string) (word, rest string) {

@@ -54,6 +54,58 @@ test "a line that isn't understood is refused, with its number" {
   expect Calendar.load("# The court's year\n{line}\n") fails InvalidCalendar { line: 2, .. }
 }
 
+test "a second date is refused, whatever stands around it" {
+  first = each("2027-01-08", "01-08", "2027-01-01..2027-01-08")
+  between = each("", "to ", "through ", "THRU ", "–", "... ", "(", "bis ", "Roof repairs until ")
+  last = each("2027-01-24", "01-24", "2027-1-24", "2027-02-30", "2027/01/24", "24.1.2027")
+  for after in ["", ", roof", ".", ")", " Roof", "T09:00"] {
+    line = "closure {first} {between}{last}{after}"
+    expect Calendar.load(line) fails InvalidCalendar { line: 1, .. }
+  }
+}
+
+test "no text hides a second date" (before: Text, last: DayNumber, after: Text) {
+  reason = "{before}{weekends.day_text(last)}{after}".replace("\n", " ").replace("\r", " ")
+  expect Calendar.load("closure 2027-01-08 {reason}") fails InvalidCalendar { line: 1, .. }
+}
+
+test "a range whose end is cut short, or in words, is refused" {
+  rest = each(
+    "to 24",
+    "- 24",
+    ".. 24",
+    "to the 24th",
+    "and 9",
+    "& 9",
+    "to 1/24",
+    "— Jan. 24",
+    "up to January 24, roof",
+    "to Sunday",
+    "Roof repairs, until January 24",
+    "through next week",
+    "(until further notice)",
+    "Till the roof is done",
+  )
+  expect Calendar.load("closure 2027-01-08 {rest}") fails InvalidCalendar { line: 1, .. }
+}
+
+test "a reason may have numbers and dashes that name no other day" {
+  reason = each(
+    "to repair the roof",
+    "- Christmas Day",
+    "- May Day",
+    "- Monitor upgrade",
+    "4th of July",
+    "9/11 memorial",
+    "Order 2011-12, rule 4.2.1",
+    "Cells 40-48",
+    "Tilling the yard",
+    "Walk-through",
+  )
+  expect Calendar.load("closure 2027-01-08 {reason}").closures(weekend("2027-01-08"))
+    == [closed(:closure, "2027-01-08", "2027-01-08", reason)]
+}
+
 type Offset = Int where -10 <= it <= 10
 
 test "a day is closed just when a range covers it" (
