@@ -18,6 +18,9 @@ func (e *SyntaxError) Error() string { return fmt.Sprintf("line %d: %s", e.Line,
 
 var kinds = map[string]Kind{"holiday": Holiday, "closure": FacilityClosure}
 
+// A CR by itself ends a line too, or a comment before it would hide the closures after it.
+var lineEnds = strings.NewReplacer("\r\n", "\n", "\r", "\n")
+
 var (
 	errKind      = errors.New(`expected "holiday" or "closure"`)
 	errDates     = errors.New("expected a date, as in 2027-03-26, 2027-02-01..2027-02-14 or 12-25")
@@ -33,7 +36,7 @@ var (
 //	closure 2027-02-01..2027-02-14 Roof repairs
 func Parse(text string) (*Calendar, error) {
 	calendar := &Calendar{}
-	for index, line := range strings.Split(strings.TrimPrefix(text, "\uFEFF"), "\n") {
+	for index, line := range strings.Split(lineEnds.Replace(strings.TrimPrefix(text, "\uFEFF")), "\n") {
 		line = strings.TrimSpace(line)
 		if line == "" || line[0] == '#' {
 			continue

@@ -36,6 +36,14 @@ test "blank lines, comments, tabs and a file saved on Windows are fine" {
     == [closed(:holiday, "2027-03-26", "2027-03-26", "Good Friday")]
 }
 
+test "a comment hides no later line, whichever way lines end" {
+  end = each("\n", "\r\n", "\r")
+  text = "# 2027{end}closure 2027-01-15{end}"
+  expect Calendar.load(text).closures(weekend("2027-01-15"))
+    == [closed(:closure, "2027-01-15", "2027-01-15", "")]
+  expect Calendar.load("{text}vacation") fails InvalidCalendar { line: 3, .. }
+}
+
 test "a line that isn't understood is refused, with its number" {
   line = each(
     "vacation 2027-01-08",
