@@ -12,6 +12,10 @@ Each has the answer that the program gives today.
   forfeits that one block, with no part credit, even if the person comes back that weekend.
 - **What if a release was never logged?** The block earns nothing until it is, and once its Sunday
   is over the projection adds a weekend in its place.
+- **What do a check-in and a release in the same minute mean?** The log can't say which came first,
+  so they leave the person where they were. Someone who was out was turned away, and has left early
+  unless they check in again on time, even if a Sunday release follows. Someone who was being held
+  was taken straight back, which costs nothing if it's before the grace time is over.
 - **How many days is a block, and when is the grace time?** The spec gives no figures, so each case
   has to state its own. There are no defaults.
 - **What is a session?** One run of the command, over any number of cases. A change to the

@@ -13,6 +13,11 @@ pub data Entry { movement: Movement, at: WallTime }
 
 pub fn Entry.is_known(self, now: WallTime) -> Bool { @at.minutes() <= now.minutes() }
 
+// The other movement, in the same minute.
+fn Entry.opposite(self) -> Entry {
+  Entry { movement: if @movement is :check_in { :release } else { :check_in }, at: @at }
+}
+
 // The word that a case file and a report use for it.
 pub fn Entry.word(self) -> Str {
   if @movement is :check_in { "in" } else { "out" }
@@ -61,22 +66,46 @@ spec fn is_timely(entry: Entry, weekend: Weekend, reporting: Reporting) -> Bool 
   entry.movement is :check_in and not is_past_grace(entry.at, weekend, reporting)
 }
 
-// Whether a release is logged on Sunday or later, and none between this check-in and Sunday.
-spec fn is_held_until_sunday(arrival: Entry, weekend: Weekend, week: [Entry]) -> Bool {
+spec fn is_turned_away(arrival: Entry, week: [Entry]) -> Bool {
+  any entry in week { entry.movement is :release and entry.at == arrival.at }
+}
+
+// Whether this entry ends the stay that began with that check-in. A release in the check-in's own
+// minute does. A later one doesn't if the person is taken back, on time, in the same minute.
+spec fn ends_stay(
+  entry: Entry,
+  arrival: Entry,
+  weekend: Weekend,
+  reporting: Reporting,
+  week: [Entry],
+) -> Bool {
+  is_taken_back = any other in week {
+    is_timely(other, weekend, reporting) and other.at == entry.at
+  }
+
+  entry.movement is :release
+    and (entry.at == arrival.at or (is_before(arrival.at, entry.at) and not is_taken_back))
+}
+
+// Whether a release is logged on Sunday or later, and none ends this stay before Sunday.
+spec fn is_held_until_sunday(
+  arrival: Entry,
+  weekend: Weekend,
+  reporting: Reporting,
+  week: [Entry],
+) -> Bool {
   (any entry in week {
     entry.movement is :release and entry.at.day >= weekend.friday + 2
   })
     and every entry in week {
-      if entry.movement is :release and is_before(arrival.at, entry.at) {
-        entry.at.day >= weekend.friday + 2
-      }
+      if ends_stay(entry, arrival, weekend, reporting, week) { entry.at.day >= weekend.friday + 2 }
     }
 }
 
 // Judges a weekend from the entries of its own week, which may be in any order.
 pub fn judge(weekend: Weekend, reporting: Reporting, week: [Entry], now: WallTime) -> Attendance {
   claim (result is :served) == any entry in week {
-    is_timely(entry, weekend, reporting) and is_held_until_sunday(entry, weekend, week)
+    is_timely(entry, weekend, reporting) and is_held_until_sunday(entry, weekend, reporting, week)
   }
 
   spec came_on_time = any entry in week { is_timely(entry, weekend, reporting) }
@@ -90,7 +119,7 @@ pub fn judge(weekend: Weekend, reporting: Reporting, week: [Entry], now: WallTim
 
   spec is_unreleased = any entry in week {
     is_timely(entry, weekend, reporting)
-      and not week.any(other => other.movement is :release and is_before(entry.at, other.at))
+      and not week.any(other => ends_stay(other, entry, weekend, reporting, week))
   }
 
   claim (result is :in_custody) == (is_unreleased and now.day < weekend.friday + 3)
@@ -105,9 +134,7 @@ pub fn judge(weekend: Weekend, reporting: Reporting, week: [Entry], now: WallTim
 
   deadline = weekend.friday * minutes_per_day + reporting.time + reporting.grace
 
-  // Someone who comes too early may be sent away and come back, so the last timely check-in counts.
-  arrivals = week.filter(entry => entry.movement is :check_in and entry.at.minutes() <= deadline)
-  arrival = arrivals.max_by(entry => entry.at.minutes()) else {
+  if not week.any(entry => entry.movement is :check_in and entry.at.minutes() <= deadline) {
     if week.any(entry => entry.movement is :check_in and entry.at.day <= weekend.sunday()) {
       return :late
     }
@@ -115,9 +142,37 @@ pub fn judge(weekend: Weekend, reporting: Reporting, week: [Entry], now: WallTim
     return if now.minutes() > deadline { :missed } else { :scheduled }
   }
 
-  releases = week.filter(entry => {
+  // Until the grace time is over, a check-in and a release in the same minute cancel out, and leave
+  // the person where they were.
+  logged = Set.of(week)
+  moves = week.filter(entry => entry.at.minutes() > deadline or not logged.has(entry.opposite()))
+
+  // Someone who comes too early may be sent away and come back, so the last timely check-in counts.
+  arrivals = moves.filter(entry => entry.movement is :check_in and entry.at.minutes() <= deadline)
+  arrival = arrivals.max_by(entry => entry.at.minutes()) else return :left_early
+  releases = moves.filter(entry => {
     entry.movement is :release and entry.at.minutes() > arrival.at.minutes()
   })
+
+  prove week.has(arrival) and is_timely(arrival, weekend, reporting)
+  prove every entry in week {
+    releases.has(entry) == ends_stay(entry, arrival, weekend, reporting, week)
+  }
+
+  // What ends the last stay ends each earlier one too, unless that ended in its own minute.
+  prove every entry in week {
+    if is_timely(entry, weekend, reporting) {
+      is_turned_away(entry, week) or not is_before(arrival.at, entry.at)
+    }
+  }
+
+  prove every entry in week {
+    if is_timely(entry, weekend, reporting) and not is_turned_away(entry, week) {
+      every release in releases {
+        week.has(release) and ends_stay(release, entry, weekend, reporting, week)
+      }
+    }
+  }
 
   if releases.any(entry => entry.at.day < weekend.sunday()) { return :left_early }
   if not releases.is_empty() { return :served }

@@ -54,6 +54,35 @@ test "someone who's sent away for coming too early can still serve the block" {
   expect judged(sent_away + [check_in("2027-01-08 17:55"), release("2027-01-10 18:00")]) == :served
 }
 
+// A check-in and a release in the same minute, in each order that a file may have them.
+fn in_and_out(time: Str) -> List<Entry> {
+  if each(true, false) { [check_in(time), release(time)] } else { [release(time), check_in(time)] }
+}
+
+test "someone who's checked in and released in the same minute isn't held" {
+  turned_away = in_and_out("2027-01-08 18:00")
+  expect judged(turned_away, now: "2027-01-09 12:00") == :left_early
+  expect judged(turned_away) == :left_early
+
+  sunday = release("2027-01-10 18:00")
+  expect judged(turned_away + [sunday]) == :left_early
+  expect judged(turned_away + [check_in("2027-01-08 18:31"), sunday]) == :left_early
+  expect judged(turned_away + [check_in("2027-01-08 18:30"), sunday]) == :served
+
+  earlier_visit = [check_in("2027-01-08 10:00"), release("2027-01-08 10:05")]
+  expect judged(earlier_visit + turned_away, now: "2027-01-09 12:00") == :left_early
+}
+
+test "someone who's released and taken back in the same minute is still held, if it's on time" {
+  friday = [check_in("2027-01-08 10:00")]
+  taken_back = friday + in_and_out("2027-01-08 18:30")
+  expect judged(taken_back, now: "2027-01-09 12:00") == :in_custody
+  expect judged(taken_back + [release("2027-01-10 18:00")]) == :served
+  expect judged(friday + in_and_out("2027-01-08 18:31") + [release("2027-01-10 18:00")])
+    == :left_early
+  expect judged(friday + in_and_out("2027-01-10 18:00")) == :served
+}
+
 test "coming back doesn't undo an early release" {
   left = [check_in("2027-01-08 18:00"), release("2027-01-09 10:00")]
   expect judged(left + [check_in("2027-01-09 12:00"), release("2027-01-10 18:00")]) == :left_early
