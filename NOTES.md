@@ -36,7 +36,8 @@ Each has the answer that the program gives today.
 - A check-in is on time from the start of Friday. One on Monday to Thursday is no attendance.
 - An entry belongs to the weekend of the latest Friday, so a release as late as Thursday completes it.
 - If there are several timely check-ins, the last one counts, so being sent away for coming too
-  early costs nothing. Repeated lines change nothing.
+  early costs nothing, and the block stays scheduled until the grace time is over.
+- Repeated lines in the log change nothing.
 - An entry before the first weekend, after the last one's week or after the report's time isn't
   counted, and is listed below the table.
 - A range written with spaces is refused, and isn't read as one day. So a calendar's reason can't

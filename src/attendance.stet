@@ -27,7 +27,7 @@ pub type Attendance =
   | served      // checked in on time, and released on Sunday or later
   | late        // checked in during the weekend, but after the grace time
   | missed      // the grace time is over, with no check-in
-  | left_early  // checked in on time, and released before Sunday
+  | left_early  // checked in on time, but released before Sunday and not back in time
   | no_release  // checked in on time, but Sunday is over and no release is logged
   | in_custody  // checked in on time, and not yet released
   | scheduled   // there's still time to check in
@@ -115,7 +115,19 @@ pub fn judge(weekend: Weekend, reporting: Reporting, week: [Entry], now: WallTim
 
   claim (result is :late) == (came and not came_on_time)
   claim (result is :missed) == (not came and is_past_grace(now, weekend, reporting))
-  claim (result is :scheduled) == (not came and not is_past_grace(now, weekend, reporting))
+
+  // Whoever came on time and was let go before Sunday may come back until the grace time is over.
+  spec was_let_go = came_on_time and every entry in week {
+    if is_timely(entry, weekend, reporting) {
+      any other in week {
+        ends_stay(other, entry, weekend, reporting, week) and other.at.day < weekend.friday + 2
+      }
+    }
+  }
+
+  claim (result is :left_early) == (was_let_go and is_past_grace(now, weekend, reporting))
+  claim (result is :scheduled)
+    == ((not came or was_let_go) and not is_past_grace(now, weekend, reporting))
 
   spec is_unreleased = any entry in week {
     is_timely(entry, weekend, reporting)
@@ -131,6 +143,14 @@ pub fn judge(weekend: Weekend, reporting: Reporting, week: [Entry], now: WallTim
       entry.movement is :release and entry.at.day < weekend.friday + 2
     }
   }
+
+  // Nobody loses a block while there's still time to check in, or earns one before its Sunday.
+  spec is_all_known = every entry in week { not is_before(now, entry.at) }
+  claim if is_all_known and not is_past_grace(now, weekend, reporting) {
+    result is :scheduled | :in_custody
+  }
+
+  claim if is_all_known and result is :served { now.day >= weekend.friday + 2 }
 
   deadline = weekend.friday * minutes_per_day + reporting.time + reporting.grace
 
@@ -148,8 +168,9 @@ pub fn judge(weekend: Weekend, reporting: Reporting, week: [Entry], now: WallTim
   moves = week.filter(entry => entry.at.minutes() > deadline or not logged.has(entry.opposite()))
 
   // Someone who comes too early may be sent away and come back, so the last timely check-in counts.
+  let_go: Attendance = if now.minutes() > deadline { :left_early } else { :scheduled }
   arrivals = moves.filter(entry => entry.movement is :check_in and entry.at.minutes() <= deadline)
-  arrival = arrivals.max_by(entry => entry.at.minutes()) else return :left_early
+  arrival = arrivals.max_by(entry => entry.at.minutes()) else return let_go
   releases = moves.filter(entry => {
     entry.movement is :release and entry.at.minutes() > arrival.at.minutes()
   })
@@ -174,7 +195,7 @@ pub fn judge(weekend: Weekend, reporting: Reporting, week: [Entry], now: WallTim
     }
   }
 
-  if releases.any(entry => entry.at.day < weekend.sunday()) { return :left_early }
+  if releases.any(entry => entry.at.day < weekend.sunday()) { return let_go }
   if not releases.is_empty() { return :served }
   if now.day > weekend.sunday() { :no_release } else { :in_custody }
 }

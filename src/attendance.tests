@@ -54,6 +54,12 @@ test "someone who's sent away for coming too early can still serve the block" {
   expect judged(sent_away + [check_in("2027-01-08 17:55"), release("2027-01-10 18:00")]) == :served
 }
 
+test "someone who's sent away has forfeited nothing until the grace time is over" {
+  sent_away = [check_in("2027-01-08 10:00"), release(each("2027-01-08 10:00", "2027-01-08 10:05"))]
+  expect judged(sent_away, now: each("2027-01-08 10:05", "2027-01-08 18:30")) == :scheduled
+  expect judged(sent_away, now: "2027-01-08 18:31") == :left_early
+}
+
 // A check-in and a release in the same minute, in each order that a file may have them.
 fn in_and_out(time: Str) -> List<Entry> {
   if each(true, false) { [check_in(time), release(time)] } else { [release(time), check_in(time)] }

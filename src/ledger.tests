@@ -67,6 +67,11 @@ test "a block that's under way is counted on, but not yet credited" {
   expect ledger.credits() == [0] and ledger.days_left() == 2
 }
 
+test "being sent away for coming too early doesn't move the finish" {
+  sent_away = [check_in("2027-01-08 10:00"), release("2027-01-08 10:05")]
+  expect tallied(2, sent_away, "2027-01-08 12:00").last_weekend() == weekend("2027-01-08")
+}
+
 test "a sentence can't run past the last date" {
   expect tallied(4, [], "2027-01-07 09:00", start: "9999-12-17").blocks.size == 2
   expect tallied(5, [], "2027-01-07 09:00", start: "9999-12-17") fails NeverEnds {}
