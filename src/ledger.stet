@@ -24,6 +24,10 @@ pub type Ledger {
   claim every block in @blocks {
     (block.credit > 0) == is_served(block) and 0 <= block.credit <= @sentence.days_per_block
   }
+  // Only the sentence's last block can earn less than a whole one.
+  claim every at in 0..@blocks.size - 1 {
+    if is_served(@blocks[at]) { @blocks[at].credit == @sentence.days_per_block }
+  }
   // No weekend is skipped, and the last is an open one that's needed to finish the sentence.
   claim every at in 0..@blocks.size {
     @blocks[at].weekend.friday == @sentence.start.friday + 7 * at
@@ -111,6 +115,11 @@ pub fn Ledger.tally(sentence: Sentence, logbook: Logbook, calendar: Calendar) ->
 
 pub fn Ledger.days_left(self) -> Int {
   claim result >= 0 and @days_served + result == @sentence.days
+
+  // Nobody is called back once they're done, or has days left and no weekend to serve them on.
+  claim (result == 0) == every block in @blocks {
+    if is_served_or_ahead(block) { is_served(block) }
+  }
 
   @sentence.days - @days_served
 }

@@ -62,6 +62,12 @@ test "the last block earns only what's left, and a weekend after it earns nothin
   expect ledger.last_weekend() == weekend("2027-01-15")
 }
 
+test "a served block earns all of its days while an earlier one still has to be made up" {
+  no_first_release = three_weekends("18:00").filter(entry => entry != release("2027-01-10 18:00"))
+  expect tallied(3, no_first_release, "2027-01-18 09:00").credits() == [0, 2, 0]
+  expect tallied(3, no_first_release, "2027-01-25 09:00").credits() == [0, 2, 1]
+}
+
 test "a block that's under way is counted on, but not yet credited" {
   ledger = tallied(2, [check_in("2027-01-08 18:00")], "2027-01-09 09:00")
   expect ledger.credits() == [0] and ledger.days_left() == 2
