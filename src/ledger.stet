@@ -44,6 +44,11 @@ spec fn is_served_or_ahead(block: Block) -> Bool {
   block.status is :open(seen) and seen is not (:late | :missed | :left_early | :no_release)
 }
 
+spec fn is_usable(weekend: Weekend, sentence: Sentence, logbook: Logbook) -> Bool {
+  judge(weekend, sentence.reporting, logbook.week(weekend), logbook.now) is not (:late | :missed
+    | :left_early | :no_release)
+}
+
 // The sentence wouldn't be over by the end of the year 9999.
 pub data NeverEnds {}
 
@@ -86,6 +91,16 @@ pub fn Ledger.tally(sentence: Sentence, logbook: Logbook, calendar: Calendar) ->
   // It gives up only after it has tried every weekend that there is.
   claim if fails {
     sentence.start.friday + 7 * Court.closures.calls.size + 2 > weekends.last_day
+      and every at, call in Court.closures.calls {
+        call.args.weekend.friday == sentence.start.friday + 7 * at
+      }
+  }
+
+  // And those that were open, and served or still ahead, were too few.
+  claim if fails {
+    Court.closures.calls.count(call => {
+      call.result == [] and is_usable(call.args.weekend, sentence, logbook)
+    }) * sentence.days_per_block < sentence.days
   }
 
   var blocks = List<Block>(), weekend = sentence.start
@@ -98,6 +113,9 @@ pub fn Ledger.tally(sentence: Sentence, logbook: Logbook, calendar: Calendar) ->
     invariant Court.closures.calls.map(call => call.args.weekend)
       == blocks.map(block => block.weekend)
     invariant Court.closures.calls.map(call => call.result != []) == blocks.map(is_postponed)
+    invariant blocks.count(is_served_or_ahead) == Court.closures.calls.count(call => {
+      call.result == [] and is_usable(call.args.weekend, sentence, logbook)
+    })
 
     status = status_of(weekend, sentence.reporting, logbook, calendar)
     if status.is_counted_on() { days_to_plan -= min(sentence.days_per_block, days_to_plan) }
