@@ -152,3 +152,31 @@ pub fn Ledger.last_weekend(self) -> Weekend {
 
   @blocks[@blocks.size - 1].weekend
 }
+
+// Returns, for each block, the weekend that it's due on: its own, or the one that it's postponed
+// to.
+pub fn Ledger.due_weekends(self) -> List<Weekend> {
+  claim result.size == @blocks.size
+  claim every at in 0..@blocks.size { is_first_open_from(at, result[at], @blocks) }
+
+  // Going backward, the next open weekend is the last one seen.
+  var next_open = @last_weekend(), due = List.filled(@blocks.size, next_open)
+  for at in reverse 0..@blocks.size {
+    invariant due.size == @blocks.size
+    invariant is_first_open_from(min(at, @blocks.size - 1), next_open, @blocks)
+    invariant every later in at..@blocks.size { is_first_open_from(later, due[later], @blocks) }
+
+    if @blocks[at].status is :open(_) { next_open = @blocks[at].weekend }
+    due[at] = next_open
+  }
+
+  due
+}
+
+spec fn is_first_open_from(from: Int, weekend: Weekend, blocks: [Block]) -> Bool {
+  from >= 0 and any to in from..blocks.size {
+    blocks[to].weekend == weekend
+      and not is_postponed(blocks[to])
+      and every between in from..to { is_postponed(blocks[between]) }
+  }
+}

@@ -37,20 +37,17 @@ fn details(block: Block, logbook: Logbook) -> Text {
 }
 
 fn block_table(tally: Ledger, logbook: Logbook) -> Text {
-  // Going backward, the next open weekend is the last one seen.
-  var rows = List<List<Text>>(), next_open = tally.last_weekend()
-  for block in reverse tally.blocks {
-    if block.status is :open(_) { next_open = block.weekend }
+  due = tally.due_weekends()
+  var rows: List<List<Text>> = [["Friday", "Status", "Days", "Details"]]
+  for at, block in tally.blocks {
     status: Text = match block.status {
-      :postponed(_) => "postponed to {day_text(next_open.friday)}"
+      :postponed(_) => "postponed to {day_text(due[at].friday)}"
       :open(seen) => attendance_text(seen)
     }
 
     rows.push([day_text(block.weekend.friday), status, "{block.credit}", details(block, logbook)])
   }
 
-  rows.push(["Friday", "Status", "Days", "Details"])
-  rows.reverse()
   unicode.format_table(rows, [:left, :left, :right])
 }
 
