@@ -1,5 +1,5 @@
 import ./attendance { Entry }
-import ./helpers { at, check_in, release, weekend }
+import ./helpers { at, check_in, day, release, weekend }
 
 // Tallies a sentence of two days a block, with the grace time ending at 18:30.
 fn tallied(
@@ -89,4 +89,12 @@ test "a sentence can't run past the last date" {
     "closure 9999-01-01..9999-12-31",
     "9999-01-01",
   ) fails NeverEnds {}
+}
+
+test "a sentence is refused if yearly holidays leave no weekend open" {
+  closed = List.filled_by(366, number => {
+    "holiday {weekends.day_text(day("2028-01-01") + number)["YYYY-".size..]}"
+  })
+
+  expect tallied(1, [], "2027-01-07 09:00", closed.join("\n"), "9990-01-05") fails NeverEnds {}
 }

@@ -1,6 +1,7 @@
 // These tests run the real main, and the real Go calendar, on a simulated machine.
 import time { Date }
 import server/scenarios { CommandResult, run_command, start_command, write_file }
+import ./model { Instant, World }
 
 const ann = """
   sentence-days 2
@@ -102,78 +103,35 @@ test "a reader that goes away ends the tool with 141" with scenarios {
   })
 }
 
-// What may happen on a past weekend, and the status that it earns if the jail is open.
-table Visit  | arrival: Str | nights: Int | status: Str {
-  on_time    | "18:30"      | 2           | "served"
-  held_over  | "17:00"      | 3           | "served"
-  late       | "18:31"      | 2           | "forfeited, late"
-  left_early | "18:00"      | 1           | "forfeited, left early"
-  absent     | ""           | 0           | "forfeited, no check-in"
+// Runs the command on a world, and returns its report with single spaces between the words.
+fn reported(world: World, now: Int) -> List<Text> {
+  write_file("court", world.calendar_file())
+  as_of = world.time(now).replace(" ", "T")
+  result = run_command("--calendar court --as-of {as_of} -", input: world.case_file())
+  expect result.exit_code == 0 and result.stderr == ""
+  result.stdout.lines().map(line => line.words().list().join(" "))
 }
 
-type Few = Int where 1 <= it <= 12
-type DayOfWeek = Int where 0 <= it < 7  // Friday is 0.
+type WeekNumber = Int where 0 <= it < 8
 
-data PastWeek { visit: Visit, closed_on: DayOfWeek? }
-
-fn date(week: Int, day: Int = 0) -> Date {
-  Date.of(2027, 12, 3)?.plus_days(7 * week + day) else panic("the tests' dates are near")
-}
-
-fn PastWeek.is_closed(self) -> Bool { @closed_on is some(day) and day <= 2 }
-
-// Works the report out from the spec's words, one day of credit at a time, with the spaces that
-// line it up squeezed out. A row is compared as far as its days.
-fn model(days: Int, days_per_block: Int, past: [PastWeek]) -> List<Text> {
-  var rows = List<Text>(), served = 0, planned = 0, week = 0
-  while planned < days {
-    before = served
-    var status: Text = if week < past.size { past[week].visit.status } else { "scheduled" }
-    if week < past.size and past[week].is_closed() {
-      var reopening = week
-      while reopening < past.size and past[reopening].is_closed() { reopening += 1 }
-      status = "postponed to {date(reopening)}"
-    }
-
-    for _ in 0..days_per_block {
-      if status == "served" and served < days { served += 1 }
-      if status == "served" or status == "scheduled" { planned += 1 }
-    }
-
-    rows.push("{date(week)} {status} {served - before}")
-    week += 1
-  }
-
-  outlook = if served == days { "complete" } else { "projected" }
-  head: List<Text> = [
-    "Days served: {served}",
-    "Days left: {days - served}",
-    "Last weekend: {date(week - 1)} to {date(week - 1, 2)} ({outlook})",
-    "",
-    "Friday Status Days Details",
-  ]
-  head + rows
-}
-
-test "the report matches a simple model" (days: Few, days_per_block: Few, past: List<PastWeek>)
-    with scenarios {
-  var closures = "", record = "sentence-days {days}\nblock-days {days_per_block}\n"
-  record.add("start {date(0)}\nreport-time 18:00\ngrace-minutes 30\n")
-  for week, PastWeek { visit, closed_on } in reverse past {
-    if closed_on is some(day) { closures.add("closure {date(week, day)}\n") }
-    if visit is :absent { continue }
-    record.add("in {date(week)} {visit.arrival}\nout {date(week, visit.nights)} 18:00\n")
-  }
-
+test "the report matches a simple model" (world: World, week: WeekNumber) with scenarios {
   with_tool(() => {
-    write_file("court", closures)
-    result = run_command("--calendar court --as-of {date(past.size)}T09:00 -", input: record)
-    expect result.exit_code == 0
-    lines = result.stdout.lines()[3..].filter(line => not line.starts_with("Not counted:"))
-    expected = model(days, days_per_block, past)
-    expect lines.size == expected.size
-    for at, line in lines {
-      expect (line.words().list().join(" ") + " ").starts_with(expected[at] + " ")
+    // Before the sentence, at each turn of one week, and after all that's logged.
+    times = [-1] + Instant.all.map(instant => world.minute(week, instant))
+    for now in times + [world.minute(world.weeks.size, :friday_start)] {
+      expect reported(world, now) == world.report(now)
     }
+  })
+}
+
+test "the projected finish is never on a closed weekend" (
+  world: World,
+  week: WeekNumber,
+  instant: Instant,
+) with scenarios {
+  with_tool(() => {
+    finish = reported(world, world.minute(week, instant))[5].words().get(2)
+    friday = Date.parse(finish else "") else panic("the report has no last weekend")
+    expect world.closures((friday.day_number() - world.date(0).day_number()) / 7) == []
   })
 }

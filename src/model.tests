@@ -1,0 +1,261 @@
+// A slow, plain model of the whole command, written from SPEC.md and NOTES.md. It shares no code
+// with the program, and counts time in minutes from the start of the first weekend.
+import time { Date }
+
+const day_minutes = 24 * 60
+const week_minutes = 7 * day_minutes
+
+type Few = Int where 1 <= it <= 12
+type DayOfWeek = Int where 0 <= it < 7  // Friday is 0.
+type ClockMinute = Int where 0 <= it < day_minutes
+type Grace = Int where 0 <= it <= day_minutes
+
+// First weekends, each shortly before a date that's easy to get wrong.
+table Start   | friday: Str {
+  new_year    | "2027-12-24"
+  leap_day    | "2032-02-20"
+  no_leap_day | "2100-02-19"
+  epoch       | "1969-12-26"
+}
+
+// The times in a week at which some rule turns.
+pub type Instant =
+  | friday_start
+  | just_in_time
+  | deadline
+  | just_late
+  | saturday_end
+  | sunday_start
+  | sunday_end
+  | monday_start
+  | thursday_end
+
+pub fn Instant.minute(self, deadline: Int) -> Int {
+  match self {
+    :friday_start => 0
+    :just_in_time => deadline - 1
+    :deadline => deadline
+    :just_late => deadline + 1
+    :saturday_end => 2 * day_minutes - 1
+    :sunday_start => 2 * day_minutes
+    :sunday_end => 3 * day_minutes - 1
+    :monday_start => 3 * day_minutes
+    :thursday_end => week_minutes - 1
+  }
+}
+
+// Random entries seldom make a served weekend, so the usual visits are drawn by name.
+type Visit = on_time | held_over | late | left_early | absent | odd(List<(Bool, Instant)>)
+
+// Each entry has whether it's a check-in, and its time.
+fn Visit.entries(self) -> List<(Bool, Instant)> {
+  match self {
+    :on_time => [(true, :deadline), (false, :sunday_start)]
+    :held_over => [(true, :friday_start), (false, :monday_start)]
+    :late => [(true, :just_late), (false, :sunday_end)]
+    :left_early => [(true, :just_in_time), (false, :saturday_end)]
+    :absent => []
+    :odd(entries) => entries
+  }
+}
+
+type Span = one_day | more_days(Few) | yearly
+data Shutdown { is_holiday: Bool, first: DayOfWeek, span: Span }
+data Week { visit: Visit, shutdowns: (Shutdown?, Shutdown?) }
+
+// In many more weeks, yearly holidays could close every weekend, and the sentence would be refused.
+type Weeks = List<Week> where it.size <= 26
+
+// A case and a calendar. A report may be made in any of the weeks, so that the rest are still
+// ahead.
+pub data World {
+  days: Few,
+  days_per_block: Few,
+  start: Start,
+  report_time: ClockMinute,
+  grace: Grace,
+  weeks: Weeks,
+}
+
+pub data Logged { is_check_in: Bool, minute: Int }
+
+// A line of the calendar, with its first day counted from the first Friday.
+data Closed { kind: Text, first: Int, span: Span, reason: Text }
+
+fn World.deadline(self) -> Int { @report_time + @grace }
+
+pub fn World.date(self, day: Int) -> Date {
+  Date.parse(@start.friday)?.plus_days(day) else panic("the tests' dates are near")
+}
+
+fn clock(minute: Int) -> Text {
+  "{(minute.floor_mod(day_minutes) / 60).zero_pad(2)}:{minute.floor_mod(60).zero_pad(2)}"
+}
+
+pub fn World.time(self, minute: Int) -> Text {
+  "{@date(minute.floor_div(day_minutes))} {clock(minute)}"
+}
+
+pub fn World.minute(self, week: Int, instant: Instant) -> Int {
+  week * week_minutes + instant.minute(@deadline())
+}
+
+fn Logged.word(self) -> Str {
+  if @is_check_in { "in" } else { "out" }
+}
+
+// The latest week comes first, since a log may be in any order.
+fn World.log(self) -> List<Logged> {
+  var log = List<Logged>()
+  for week, Week { visit, .. } in reverse @weeks {
+    for (is_check_in, instant) in visit.entries() {
+      log.push(Logged { is_check_in, minute: @minute(week, instant) })
+    }
+  }
+
+  log
+}
+
+fn World.calendar(self) -> List<Closed> {
+  var lines = List<Closed>()
+  for week, Week { shutdowns, .. } in reverse @weeks {
+    for drawn in [shutdowns.0, shutdowns.1] {
+      Shutdown { is_holiday, first, span } = drawn else continue
+      kind = if is_holiday { "holiday" } else { "closure" }
+      lines.push(Closed { kind, first: 7 * week + first, span, reason: "Order {lines.size}" })
+    }
+  }
+
+  lines
+}
+
+fn World.month_and_day(self, day: Int) -> Text { "{@date(day)}"["YYYY-".size..] }
+
+pub fn World.calendar_file(self) -> Text {
+  @calendar()
+    .map(line => {
+      dates = match line.span {
+        :one_day => "{@date(line.first)}"
+        :more_days(more) => "{@date(line.first)}..{@date(line.first + more)}"
+        :yearly => @month_and_day(line.first)
+      }
+
+      "{line.kind} {dates} {line.reason}\n"
+    })
+    .join("")
+}
+
+pub fn World.case_file(self) -> Text {
+  var text = "sentence-days {@days}\nblock-days {@days_per_block}\nstart {@date(0)}\n"
+  text.add("report-time {clock(@report_time)}\ngrace-minutes {@grace}\n")
+  for entry in @log() { text.add("{entry.word()} {@time(entry.minute)}\n") }
+  text
+}
+
+fn World.covers(self, line: Closed, day: Int) -> Bool {
+  match line.span {
+    :one_day => day == line.first
+    :more_days(more) => line.first <= day <= line.first + more
+    :yearly => @month_and_day(day) == @month_and_day(line.first)
+  }
+}
+
+// Says why a weekend is closed, as the report does: the dated lines, and then the yearly ones.
+pub fn World.closures(self, week: Int) -> List<Text> {
+  days = [7 * week, 7 * week + 1, 7 * week + 2]
+  lines = @calendar()
+  dated = lines.filter(line => line.span is not :yearly and days.any(day => @covers(line, day)))
+  yearly = days.flat_map(day => lines.filter(line => line.span is :yearly and @covers(line, day)))
+  (dated + yearly).map(line => "{line.kind}: {line.reason}")
+}
+
+// Follows one person through an open weekend, in the order that things happened. Here minutes count
+// from the start of its own Friday.
+pub fn status(log: [Logged], deadline: Int, now: Int) -> Text {
+  var is_held = false, was_on_time = false, was_late = false
+  for minute in Set.of(log.map(entry => entry.minute)).keys().sorted() {
+    // Within a minute, someone who's held is released first, and anyone else checks in first.
+    for is_check_in in [not is_held, is_held] {
+      if not log.has(Logged { is_check_in, minute }) { continue }
+      if is_check_in and minute <= deadline {
+        is_held = true
+        was_on_time = true
+      } else if is_check_in {
+        if minute < 3 * day_minutes { was_late = true }
+      } else {
+        if is_held and minute >= 2 * day_minutes { return "served" }
+        is_held = false
+      }
+    }
+  }
+
+  if is_held {
+    return if now < 3 * day_minutes { "in custody" } else { "no release logged" }
+  }
+
+  if now <= deadline { return "scheduled" }
+  if was_on_time { return "forfeited, left early" }
+  if was_late { "forfeited, late" } else { "forfeited, no check-in" }
+}
+
+// Works the report out, one day of credit at a time, with single spaces between its words.
+pub fn World.report(self, now: Int) -> List<Text> {
+  var rows = List<Text>(), served = 0, planned = 0, week = 0
+  while planned < @days {
+    friday = week * week_minutes
+    log = @log()
+      .filter(entry => friday <= entry.minute < friday + week_minutes and entry.minute <= now)
+      .map(entry => Logged { ..entry, minute: entry.minute - friday })
+
+    var reopening = week
+    while not @closures(reopening).is_empty() { reopening += 1 }
+    outcome = if reopening == week {
+      status(log, @deadline(), now - friday)
+    } else {
+      "postponed to {@date(7 * reopening)}"
+    }
+
+    before = served
+    for _ in 0..@days_per_block {
+      if outcome == "served" and served < @days { served += 1 }
+      if outcome is "served" | "in custody" | "scheduled" { planned += 1 }
+    }
+
+    details = @closures(week) + log.sorted_by(entry => entry.minute).map(entry => {
+      match ["Fri", "Sat", "Sun"].get(entry.minute / day_minutes) {
+        some(day) => "{entry.word()} {day} {clock(entry.minute)}"
+        none => "{entry.word()} {@time(friday + entry.minute)}"
+      }
+    })
+
+    rows.push("{@date(7 * week)} {outcome} {served - before} {details.join(", ")}".trim_end())
+    week += 1
+  }
+
+  for entry in @log() {
+    why = if entry.minute > now {
+      "after the time of this report"
+    } else if entry.minute < 0 {
+      "before the first weekend"
+    } else if entry.minute >= week * week_minutes {
+      "after the last weekend"
+    } else {
+      continue
+    }
+
+    rows.push("Not counted: {entry.word()} {@time(entry.minute)} is {why}")
+  }
+
+  outlook = if served == @days { "complete" } else { "projected" }
+  head: List<Text> = [
+    "standard input, as of {@time(now)}",
+    "Sentence: {@days.with_noun("day", "days")}, {@days_per_block} for each block",
+    "Check-in: Friday {clock(@report_time)}, with {@grace.with_noun("minute", "minutes")} of grace",
+    "Days served: {served}",
+    "Days left: {@days - served}",
+    "Last weekend: {@date(7 * week - 7)} to {@date(7 * week - 5)} ({outlook})",
+    "",
+    "Friday Status Days Details",
+  ]
+  head + rows
+}
