@@ -132,6 +132,24 @@ test "a day is closed just when a range covers it" (
   }
 }
 
+fn month_and_day(number: DayNumber) -> Text { weekends.day_text(number)["YYYY-".size..] }
+
+// The guard can't see a closure that's left out. In 28 years, each date falls on each weekday.
+test "every yearly holiday closes its own day of every weekend, and no other" {
+  dates = List.filled_by(366, number => month_and_day(day("2028-01-01") + number))
+  calendar =
+    Calendar.load(dates.map(date => "holiday {date} Feast {date.replace("-", "")}").join("\n"))
+  start = weekend(each("1956-01-06", "2027-01-01", "2086-01-04")).friday
+  for friday in start..start + 28 * 366 by 7 {
+    expected = [friday, friday + 1, friday + 2].map(number => {
+      reason = "Feast {month_and_day(number).replace("-", "")}"
+      Closure { kind: :holiday, first: number, last: number, reason }
+    })
+
+    expect calendar.closures(Weekend { friday }) == expected
+  }
+}
+
 test "a closure outside the weekend that was asked about stops the program" {
   (first, last) = each(
     ("2027-01-07", "2027-01-08"),

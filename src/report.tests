@@ -1,7 +1,9 @@
-import ./attendance { Reporting }
+import ./attendance { Reporting, judge }
 import ./court { Calendar }
 import ./helpers { at, check_in, release, weekend }
 import ./ledger { Days, Sentence }
+import ./model { Instant, Logged }
+import ./weekends { WallTime }
 
 fn reported(days: Days, entries: [Entry], now: Str, closed: Str = "", title: Str = "dana") -> Text {
   reporting = Reporting { time: 18 * 60, grace: 30 }
@@ -72,4 +74,42 @@ test "entries that are in no block are listed" {
 test "a reason or a file's name can't send commands to the terminal" {
   text = reported(1, [], "2027-01-07 09:00", "holiday 01-08 \u{1b}[2J", "\u{1b}[2J")
   expect not text.has(0x1b) and text.count("[2J") == 2
+}
+
+// Random logs seldom have two entries in one minute, so this tries every log that can be made of a
+// few times, as of each of them.
+test "every small log gets the status that the model gives it" {
+  asked = weekend("2027-01-08")
+  reporting = Reporting { time: 18 * 60, grace: 30 }
+  deadline = 18 * 60 + 30
+  instants: List<Instant> = [
+    :friday_start,
+    :just_in_time,
+    :deadline,
+    :just_late,
+    :sunday_start,
+    :monday_start,
+  ]
+  minutes = instants.map(instant => instant.minute(deadline))
+  now = each(minutes)
+  var logs: List<List<Logged>> = [[]]
+  for minute in minutes.filter(minute => minute <= now) {
+    for is_check_in in [true, false] {
+      logs += logs.map(log => log + [Logged { is_check_in, minute }])
+    }
+  }
+
+  for log in logs {
+    week = log.map(entry => Entry {
+      movement: if entry.is_check_in { :check_in } else { :release },
+      at: minutes_into(asked, entry.minute),
+    })
+
+    seen = judge(asked, reporting, week, minutes_into(asked, now))
+    expect attendance_text(seen) == model.status(log, deadline, now)
+  }
+}
+
+fn minutes_into(start: Weekend, minutes: Int) -> WallTime {
+  WallTime { day: start.friday + minutes / (24 * 60), minute: minutes % (24 * 60) }
 }
