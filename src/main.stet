@@ -7,7 +7,7 @@ import system
 import zone
 import ./attendance { Logbook }
 import ./case_file
-import ./court { Calendar }
+import ./court { Calendar, Court }
 import ./ledger { Ledger }
 import ./report
 import ./weekends { WallTime }
@@ -65,6 +65,9 @@ fn complain(exit_code: u8, message: Str) -> u8 {
 }
 
 fn main() -> u8 {
+  // Every case in a run is held against the same calendar.
+  claim Court.load.calls.size <= 1
+
   options = cli.read<Options>("weekend-days") catch e { return cli.report(e) }
   now = (options.as_of else local_now()) catch e { return complain(cannot_start, e.message) }
   calendar = load_calendar(options.calendar) catch e { return complain(cannot_start, e.message) }

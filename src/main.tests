@@ -57,6 +57,9 @@ test "a case that can't be reported exits with 1" with scenarios {
   with_tool(() => {
     expect run_command("{options} eve") == refused(1, "eve: no such file or folder")
     expect run_command("{options} -") == refused(1, "standard input: there's no sentence-days line")
+    write_file("bob", "{ann}block-days 3\n")
+    expect run_command("{options} bob")
+      == refused(1, "bob: line 6: there's already a block-days line")
     write_file("bob", [u8(0xff)])
     expect run_command("{options} bob") == refused(1, "bob: the text isn't UTF-8")
     write_file(

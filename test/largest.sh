@@ -1,6 +1,6 @@
 #!/bin/sh
-# Runs the built program, $PROGRAM, on the longest sentence that the dates allow, and on a session
-# of many cases.
+# Runs the built program, $PROGRAM, on the longest sentence that the dates allow, on a crowded
+# weekend, and on a session of many cases.
 set -eu
 examples=$(dirname "$0")/../examples
 
@@ -36,6 +36,15 @@ code=0
 "$PROGRAM" --calendar calendar --as-of 9999-12-31T00:00 longest > out 2> err || code=$?
 [ "$code" = 1 ]
 grep -q "aren't enough open weekends" err
+
+# One weekend has 200,000 entries, which would take minutes if each were compared with the rest.
+{
+  cat "$examples/dana.txt"
+  yes 'in 2027-01-08 17:55' | head -n 100000
+  yes 'out 2027-01-10 18:00' | head -n 100000
+} > crowded
+"$PROGRAM" --calendar "$examples/calendar.txt" --as-of 2027-02-01T09:00 crowded > out
+grep -qx 'Days served:   4' out
 
 # The calendar comes through a pipe, which can be read only once, and serves every case.
 cp "$examples/dana.txt" dana

@@ -1,5 +1,5 @@
 #!/bin/sh
-# Runs the built program, $PROGRAM, on README.md's example and on the real clock.
+# Runs the built program, $PROGRAM, on README.md's example, the real clock and a full disk.
 set -eu
 cp -R "$(dirname "$0")/../examples" .
 
@@ -28,3 +28,18 @@ before=$(date '+%Y-%m-%d %H:%M')
 "$PROGRAM" --calendar examples/calendar.txt - < examples/dana.txt > out
 after=$(date '+%Y-%m-%d %H:%M')
 grep -qx -e "standard input, as of $before" -e "standard input, as of $after" out
+
+# A time zone that can't be found is refused, and isn't taken for UTC.
+code=0
+TZ=Nowhere/Land "$PROGRAM" --calendar examples/calendar.txt examples/dana.txt > out 2> err || code=$?
+[ "$code" = 2 ]
+[ ! -s out ]
+grep -q Nowhere/Land err
+
+# A report that can't be written isn't lost in silence. Not every system has /dev/full.
+if [ -c /dev/full ]; then
+  code=0
+  "$PROGRAM" --calendar examples/calendar.txt examples/dana.txt > /dev/full 2> err || code=$?
+  [ "$code" = 3 ]
+  grep -q 'the output is incomplete' err
+fi
