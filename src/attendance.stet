@@ -66,7 +66,7 @@ spec fn is_timely(entry: Entry, weekend: Weekend, reporting: Reporting) -> Bool 
   entry.movement is :check_in and not is_past_grace(entry.at, weekend, reporting)
 }
 
-spec fn is_turned_away(arrival: Entry, week: [Entry]) -> Bool {
+spec fn has_same_minute_release(arrival: Entry, week: [Entry]) -> Bool {
   any entry in week { entry.movement is :release and entry.at == arrival.at }
 }
 
@@ -183,12 +183,12 @@ pub fn judge(weekend: Weekend, reporting: Reporting, week: [Entry], now: WallTim
   // What ends the last stay ends each earlier one too, unless that ended in its own minute.
   prove every entry in week {
     if is_timely(entry, weekend, reporting) {
-      is_turned_away(entry, week) or not is_before(arrival.at, entry.at)
+      has_same_minute_release(entry, week) or not is_before(arrival.at, entry.at)
     }
   }
 
   prove every entry in week {
-    if is_timely(entry, weekend, reporting) and not is_turned_away(entry, week) {
+    if is_timely(entry, weekend, reporting) and not has_same_minute_release(entry, week) {
       every release in releases {
         week.has(release) and ends_stay(release, entry, weekend, reporting, week)
       }

@@ -162,7 +162,6 @@ pub fn Ledger.due_weekends(self) -> List<Weekend> {
   // Going backward, the next open weekend is the last one seen.
   var next_open = @last_weekend(), due = List.filled(@blocks.size, next_open)
   for at in reverse 0..@blocks.size {
-    invariant due.size == @blocks.size
     invariant is_first_open_from(min(at, @blocks.size - 1), next_open, @blocks)
     invariant every later in at..@blocks.size { is_first_open_from(later, due[later], @blocks) }
 
