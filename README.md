@@ -43,7 +43,8 @@ for a bad option, calendar or time zone, and with 3 if output was lost.
     in   2027-01-08 17:55
     out  2027-01-10 18:00
 
-**The calendar** has a holiday or a closure on each line, with an optional reason.
+**The calendar** has a holiday or a closure on each line, with an optional reason. A range has no
+spaces, and a reason can't name more days, so `closure 2027-01-20 through 2027-01-26` is refused.
 
     # A date with no year comes back every year.
     holiday  12-25                   Christmas Day
@@ -53,25 +54,42 @@ for a bad option, calendar or time zone, and with 3 if output was lost.
 | Status | Means |
 |-|-|
 | served | Checked in on time, and released on Sunday or later. Only this earns days. |
-| forfeited | Late, no check-in, or left before Sunday. |
+| forfeited | Late, no check-in, or left before Sunday. Never until the grace time is over. |
 | postponed | The calendar closes the Friday, the Saturday or the Sunday. |
 | no release logged | Checked in on time, but it earns nothing until the release is entered. |
 | in custody, scheduled | Under way, or still ahead. The projection supposes that these will be served. |
 
 ## What's proved, and what isn't
 **Proved,** for any sentence and log, and whatever the calendar answers:
-- Days served never exceed the sentence, and days served and days left add up to it.
-- Days served are the served blocks times a block's days, up to the sentence. No other block earns any.
+- Days served never exceed the sentence, and days served and days left add up to it. None are left
+  just when no block is under way or still ahead.
+- Each served block earns a whole block's days, except that the sentence's last earns only what's
+  left. No other block earns any.
 - An open weekend is judged by its own week's entries alone, so a late check-in costs no other block.
-  It's served just when the first release after a timely check-in is on Sunday or later.
+  It's served just when a stay that began on time ends with a release on Sunday or later. A check-in
+  and a release in the same minute are read as NOTES.md says.
+- No block is forfeited until its grace time is over, and none is served before its Sunday.
 - A block is postponed, and so neither forfeited nor counted, just when the calendar answers with a
-  closure for its weekend. No weekend is skipped.
+  closure for its weekend. It's then due on the next open weekend. No weekend is skipped.
 - The last weekend is one for which the calendar gave no closure, and it's the first by which the
-  blocks that are served or still ahead cover the sentence.
+  blocks that are served, under way or still ahead cover the sentence. A sentence is refused as too
+  long only if all such blocks up to the end of the year 9999 are too few.
+- A run loads the calendar at most once.
+
+All but the last of those are about the figures, from when the files have been read until the report
+is printed. They take the calendar at its word.
 
 **Checked on every call:** each closure that the calendar returns lies within the weekend that was
-asked about. If one doesn't, the program stops.
+asked about. If one doesn't, the program stops. This can't see a closure that's left out.
 
-**Only tested:** that the Go module finds the right closures, reading dates and the two kinds of
-file, and printing the report, including the date after "postponed to". One test compares the whole
-command with a simple model, and a script runs a sentence that lasts from the year 1 to 9999.
+**Only tested:**
+- That the Go module finds every closure. So "the finish is never on a closed weekend" is proved of
+  the calendar's answers, and tested of its file.
+- Reading dates and the two kinds of file. That includes refusing a range written with spaces, which
+  goes by the spellings in NOTES.md, and can't know every way to say it in words.
+- Passing what was read to the proved code, printing the report, and the exit codes.
+
+One test compares the whole command, with the real calendar, against a simple model. It draws ranges
+and yearly holidays on past and future weekends, any grace time, and reports made during a weekend.
+Others try every small log, and every yearly holiday on every weekday. A script runs a sentence that
+lasts from the year 1 to 9999.
