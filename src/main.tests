@@ -87,6 +87,14 @@ test "nothing is reported without a sound calendar" with scenarios {
   })
 }
 
+test "a second calendar is refused, and doesn't take the first one's place" with scenarios {
+  with_tool(() => {
+    write_file("holidays", "holiday 12-25\n")
+    expect run_command("{options} --calendar holidays ann")
+      == refused(2, "--calendar was given twice (see --help)")
+  })
+}
+
 test "a wrong command line exits with 2" with scenarios {
   with_tool(() => {
     for arguments in ["ann", "--calendar court", "--calendar court --as-of 2027-01-07 ann"] {
