@@ -44,4 +44,5 @@ Each has the answer that the program gives today.
   have a date in figures (`2027-01-24`, `1/24/2027`, `01-24`, and so `cells 10-12` too), or `through`
   or `until` before a day (`24`, `Jan 24`, `Sunday`). Nor can it begin with those two words, or with
   `to`, `and` or a dash before a day. Other words, as in `Roof, all month`, aren't read.
+- An option that's given twice is refused, so holidays and closures have to be in one file.
 - A sentence that wouldn't be over by the end of the year 9999 is refused.

@@ -68,7 +68,8 @@ fn main() -> u8 {
   // Every case in a run is held against the same calendar.
   claim Court.load.calls.size <= 1
 
-  options = cli.read<Options>("weekend-days") catch e { return cli.report(e) }
+  // A second --calendar would otherwise take the first one's place, and its closures would be lost.
+  options = cli.read<Options>("weekend-days", reject_repeats: true) catch e { return cli.report(e) }
   now = (options.as_of else local_now()) catch e { return complain(cannot_start, e.message) }
   calendar = load_calendar(options.calendar) catch e { return complain(cannot_start, e.message) }
 
