@@ -13,6 +13,11 @@ test "lines may come in any order, with comments and Windows line ends" {
   }
 }
 
+test "a comment doesn't hide a log whose lines end with a lone CR" {
+  text = "{terms}# From the gate\rin 2027-01-08 17:55\rout 2027-01-10 18:05\r"
+  expect parse(text).entries == [check_in("2027-01-08 17:55"), release("2027-01-10 18:05")]
+}
+
 test "any case reads back as it's written" (written: Case) {
   sentence = written.sentence
   var text = "sentence-days {sentence.days}\nblock-days {sentence.days_per_block}\n"

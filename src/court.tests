@@ -37,7 +37,7 @@ test "blank lines, comments, tabs and a file saved on Windows are fine" {
 }
 
 test "a comment hides no later line, whichever way lines end" {
-  end = each("\n", "\r\n", "\r")
+  end = each("\n", "\r\n", "\r", "\u{2028}")
   text = "# 2027{end}closure 2027-01-15{end}"
   expect Calendar.load(text).closures(weekend("2027-01-15"))
     == [closed(:closure, "2027-01-15", "2027-01-15", "")]
