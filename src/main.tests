@@ -115,10 +115,12 @@ test "a reader that goes away ends the tool with 141" with scenarios {
 }
 
 // Runs the command on a world, and returns its report with single spaces between the words.
-fn reported(world: World, now: Int) -> List<Text> {
-  write_file("court", world.calendar_file())
+// `line_end` is what follows each line of both files.
+fn reported(world: World, now: Int, line_end: Str = "\n") -> List<Text> {
+  write_file("court", world.calendar_file().replace("\n", line_end))
   as_of = world.time(now).replace(" ", "T")
-  result = run_command("--calendar court --as-of {as_of} -", input: world.case_file())
+  input = world.case_file().replace("\n", line_end)
+  result = run_command("--calendar court --as-of {as_of} -", input)
   expect result.exit_code == 0 and result.stderr == ""
   result.stdout.lines().map(line => line.words().list().join(" "))
 }
@@ -131,6 +133,31 @@ test "the report matches a simple model" (world: World, week: WeekNumber) with s
     times = [-1] + Instant.all.map(instant => world.minute(week, instant))
     for now in times + [world.minute(world.weeks.size, :friday_start)] {
       expect reported(world, now) == world.report(now)
+    }
+  })
+}
+
+// All that Unicode counts as the end of a line.
+const line_ends: List<Text> = [
+  "\n",
+  "\r\n",
+  "\r",
+  "\u{b}",
+  "\u{c}",
+  "\u{85}",
+  "\u{2028}",
+  "\u{2029}",
+]
+
+test "comments change no report, however lines end" (world: World, remark: Text) with scenarios {
+  var comment = "#{remark}"
+  for end in line_ends { comment = comment.replace(end, " ") }
+  now = world.minute(world.weeks.size, :friday_start)
+  expected = world.report(now)
+  with_tool(() => {
+    for end in line_ends {
+      expect reported(world, now, "\n{comment}{end}") == expected
+      expect reported(world, now, "{end}{comment}\n") == expected
     }
   })
 }
