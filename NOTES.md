@@ -37,6 +37,7 @@ Each has the answer that the program gives today.
 - An entry belongs to the weekend of the latest Friday, so a release as late as Thursday completes it.
 - If there are several timely check-ins, the last one counts, so being sent away for coming too
   early costs nothing, and the block stays scheduled until the grace time is over.
+- In both files, a line ends at LF, CR LF, a lone CR, or any other line break that Unicode has.
 - Repeated lines in the log change nothing.
 - An entry before the first weekend, after the last one's week or after the report's time isn't
   counted, and is listed below the table.

@@ -3,6 +3,7 @@ package courtcal
 import (
 	"errors"
 	"fmt"
+	"regexp"
 	"strings"
 	"time"
 	"unicode"
@@ -18,8 +19,8 @@ func (e *SyntaxError) Error() string { return fmt.Sprintf("line %d: %s", e.Line,
 
 var kinds = map[string]Kind{"holiday": Holiday, "closure": FacilityClosure}
 
-// A CR by itself ends a line too, or a comment before it would hide the closures after it.
-var lineEnds = strings.NewReplacer("\r\n", "\n", "\r", "\n")
+// Whatever an editor may show as a new line is one, or a comment could hide the closures after it.
+var lineEnd = regexp.MustCompile("\r\n|[\n\r\v\f\u0085\u2028\u2029]")
 
 var (
 	errKind      = errors.New(`expected "holiday" or "closure"`)
@@ -36,7 +37,7 @@ var (
 //	closure 2027-02-01..2027-02-14 Roof repairs
 func Parse(text string) (*Calendar, error) {
 	calendar := &Calendar{}
-	for index, line := range strings.Split(lineEnds.Replace(strings.TrimPrefix(text, "\uFEFF")), "\n") {
+	for index, line := range lineEnd.Split(strings.TrimPrefix(text, "\uFEFF"), -1) {
 		line = strings.TrimSpace(line)
 		if line == "" || line[0] == '#' {
 			continue

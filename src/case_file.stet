@@ -1,4 +1,5 @@
 // Reads one person's case: the terms of their sentence, and their check-ins and releases.
+import unicode
 import ./attendance { Entry, GraceMinutes, Reporting }
 import ./ledger { Days, Sentence }
 import ./weekends { MinuteOfDay, WallTime, Weekend }
@@ -68,9 +69,15 @@ fn Draft.add(edit self, word: Str, value: Str) {
   }
 }
 
+// Whatever an editor may show as a new line is one, or a comment could hide the entries after it.
+fn ends_line(c: Char) -> Bool {
+  c is '\n' | '\r' | '\u{b}' | '\u{c}' | '\u{85}' | '\u{2028}' | '\u{2029}'
+}
+
 pub fn parse(text: Str) -> Case {
   var draft = Draft {}
-  for index, line in text.trim_prefix("\u{feff}").lines() {
+  plain = text.trim_prefix("\u{feff}").replace("\r\n", "\n")
+  for index, line in unicode.split_where(plain, ends_line) {
     (content, _comment) = line.cut('#')
     words = content.words().list()
     word = words.first() else continue

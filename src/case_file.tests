@@ -18,6 +18,11 @@ test "a comment doesn't hide a log whose lines end with a lone CR" {
   expect parse(text).entries == [check_in("2027-01-08 17:55"), release("2027-01-10 18:05")]
 }
 
+test "a mistake has its line's number, whichever way lines end" {
+  end = each("\n", "\r\n", "\r", "\u{2028}")
+  expect parse("# Dana Reyes{end}{end}arrived{end}") fails InvalidCase.at_line(3, :unknown_word)
+}
+
 test "any case reads back as it's written" (written: Case) {
   sentence = written.sentence
   var text = "sentence-days {sentence.days}\nblock-days {sentence.days_per_block}\n"
