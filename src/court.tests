@@ -97,6 +97,18 @@ test "a range whose end is cut short, or in words, is refused" {
   expect Calendar.load("closure 2027-01-08 {rest}") fails InvalidCalendar { line: 1, .. }
 }
 
+test "a range is refused after other words too" {
+  reason = each(
+    "Roof repairs to 1/24/27",
+    "Roof repairs to Jan 24",
+    "Roof repairs, Jan 8-24",
+    "Roof repairs until further notice",
+    "Roof repairs through January",
+    "Roof repairs to the end of January",
+  )
+  expect Calendar.load("closure 2027-01-08 {reason}") fails InvalidCalendar { line: 1, .. }
+}
+
 test "a reason may have numbers and dashes that name no other day" {
   reason = each(
     "to repair the roof",
