@@ -1,6 +1,7 @@
 // These tests call the real Go code, unless they set its answer.
 import sim
 import tasks
+import time { Date }
 import ./helpers { day, weekend }
 
 fn closed(kind: Kind, first: Str, last: Str, reason: Str) -> Closure {
@@ -107,6 +108,74 @@ test "a range is refused after other words too" {
     "Roof repairs to the end of January",
   )
   expect Calendar.load("closure 2027-01-08 {reason}") fails InvalidCalendar { line: 1, .. }
+}
+
+const months: List<Text> = [
+  "January", "February", "March", "April", "May", "June", "July", "August", "September", "October",
+  "November", "December",
+]
+
+const weekdays: List<Text> = [
+  "Monday", "Tuesday", "Wednesday", "Thursday", "Friday", "Saturday", "Sunday",
+]
+
+// The ways in which a clerk may write a day.
+fn spellings(number: DayNumber) -> List<Text> {
+  date = Date.from_day_number(number)
+  (month, weekday) = (months[date.month - 1], weekdays[date.weekday() - 1])
+  short_year = (date.year % 100).zero_pad(2)
+  ordinal = match date.day {
+    1 | 21 | 31 => "{date.day}st"
+    2 | 22 => "{date.day}nd"
+    3 | 23 => "{date.day}rd"
+    else => "{date.day}th"
+  }
+
+  [
+    "{date}",
+    "{date.month}/{date.day}/{short_year}",
+    "{date.day}.{date.month}.{short_year}",
+    "{date.month}/{date.day}",
+    "{month} {date.day}",
+    "{month[..3]}. {ordinal}",
+    "{date.day} {month[..3].upper_ascii()}",
+    "the {ordinal} of {month}",
+    "the {ordinal}",
+    weekday,
+    weekday[..3],
+  ]
+}
+
+// Whether the line is accepted, and yet doesn't close this weekend.
+fn leaves_open(line: Str, last: Weekend) -> Bool {
+  calendar = Calendar.load(line) catch _ { return false }
+  calendar.closures(last) == []
+}
+
+type Length = Int where 3 <= it <= 60
+
+test "a line that gives a range never leaves its last day open" (
+  last: Weekend,
+  length: Length,
+  words: (Bool, Bool),
+) {
+  first = DayNumber.of(last.friday - length) else return
+  before = if words.0 { "Roof repairs " } else { "" }
+  after = if words.1 { ", wing 2" } else { "" }
+  head = "closure {weekends.day_text(first)} {before}"
+  starts = spellings(first)
+  var lines = List<Text>()
+  for style, end in spellings(last.friday) {
+    for link in ["to ", "up to ", "and ", "through ", "until\u{a0}", "TILL  "] {
+      lines.push("{head}{link}{end}{after}")
+    }
+
+    for link in ["-", " – ", "..", " to "] {
+      lines.push("{head}({starts[style]}{link}{end}){after}")
+    }
+  }
+
+  expect lines.filter(line => leaves_open(line, last)) == []
 }
 
 test "a reason may have numbers and dashes that name no other day" {
