@@ -41,9 +41,12 @@ Each has the answer that the program gives today.
 - Repeated lines in the log change nothing.
 - An entry before the first weekend, after the last one's week or after the report's time isn't
   counted, and is listed below the table.
-- A range written with spaces is refused, and isn't read as one day. So a calendar's reason can't
-  have a date in figures (`2027-01-24`, `1/24/2027`, `01-24`, and so `cells 10-12` too), or `through`
-  or `until` before a day (`24`, `Jan 24`, `Sunday`). Nor can it begin with those two words, or with
-  `to`, `and` or a dash before a day. Other words, as in `Roof, all month`, aren't read.
+- A range in a calendar's reason is refused, and isn't read as one day. So a reason can't have:
+  - a date in figures (`2027-01-24`, `1/24/27`, `01-24`, and so `cells 10-12` too)
+  - `through` or `until`, except in `walk-through`
+  - `to` or `and` before a day or a month (`to Jan 24`, `to the 24th`, and so `moved to Friday` too),
+    except in `due to`
+  - two days with a dash between them (`Jan 8-24`, `Thu-Sun`)
+  - at its start, `to`, `and` or a dash before a number or a day (`to 24`, `- Jan 24`)
 - An option that's given twice is refused, so holidays and closures have to be in one file.
 - A sentence that wouldn't be over by the end of the year 9999 is refused.

@@ -93,6 +93,7 @@ test "a range whose end is cut short, or in words, is refused" {
     "Roof repairs, until January 24",
     "through next week",
     "(until further notice)",
+    "_until further notice_",
     "Till the roof is done",
   )
   expect Calendar.load("closure 2027-01-08 {rest}") fails InvalidCalendar { line: 1, .. }
@@ -103,6 +104,7 @@ test "a range is refused after other words too" {
     "Roof repairs to 1/24/27",
     "Roof repairs to Jan 24",
     "Roof repairs, Jan 8-24",
+    "Roof repairs, 8-24 January",
     "Roof repairs until further notice",
     "Roof repairs through January",
     "Roof repairs to the end of January",
@@ -190,6 +192,12 @@ test "a reason may have numbers and dashes that name no other day" {
     "Cells 40-48",
     "Tilling the yard",
     "Walk-through",
+    "Due to Thursday's storm",
+    "Repairs to the 2nd and 3rd floors",
+    "Repairs to cells 40 to 48",
+    "Good Friday - March 26",
+    "Independence Day, July 4, 1776",
+    "Washington's and Lincoln's Birthdays",
   )
   expect Calendar.load("closure 2027-01-08 {reason}").closures(weekend("2027-01-08"))
     == [closed(:closure, "2027-01-08", "2027-01-08", reason)]
