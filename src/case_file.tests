@@ -1,4 +1,4 @@
-import ./helpers { check_in, release, weekend }
+import ./helpers { check_in, line_ends, release, weekend }
 
 const terms =
   "sentence-days 10\nblock-days 2\nstart 2027-01-08\nreport-time 18:00\ngrace-minutes 30\n"
@@ -19,7 +19,7 @@ test "a comment doesn't hide a log whose lines end with a lone CR" {
 }
 
 test "a mistake has its line's number, whichever way lines end" {
-  end = each("\n", "\r\n", "\r", "\u{2028}")
+  end = each(line_ends)
   expect parse("# Dana Reyes{end}{end}arrived{end}") fails InvalidCase.at_line(3, :unknown_word)
 }
 

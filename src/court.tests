@@ -2,7 +2,7 @@
 import sim
 import tasks
 import time { Date }
-import ./helpers { day, weekend }
+import ./helpers { day, line_ends, on_one_line, weekend }
 
 fn closed(kind: Kind, first: Str, last: Str, reason: Str) -> Closure {
   Closure { kind, first: day(first), last: day(last), reason }
@@ -38,7 +38,7 @@ test "blank lines, comments, tabs and a file saved on Windows are fine" {
 }
 
 test "a comment hides no later line, whichever way lines end" {
-  end = each("\n", "\r\n", "\r", "\u{2028}")
+  end = each(line_ends)
   text = "# 2027{end}closure 2027-01-15{end}"
   expect Calendar.load(text).closures(weekend("2027-01-15"))
     == [closed(:closure, "2027-01-15", "2027-01-15", "")]
@@ -74,8 +74,13 @@ test "a second date is refused, whatever stands around it" {
 }
 
 test "no text hides a second date" (before: Text, last: DayNumber, after: Text) {
-  reason = "{before}{weekends.day_text(last)}{after}".replace("\n", " ").replace("\r", " ")
+  reason = on_one_line("{before}{weekends.day_text(last)}{after}")
   expect Calendar.load("closure 2027-01-08 {reason}") fails InvalidCalendar { line: 1, .. }
+}
+
+test "a second date on a line of its own is refused there" {
+  text = "closure 2027-01-08 {each(line_ends)}1970-01-01"
+  expect Calendar.load(text) fails InvalidCalendar { line: 2, .. }
 }
 
 test "a range whose end is cut short, or in words, is refused" {

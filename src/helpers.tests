@@ -1,4 +1,4 @@
-// Short ways for tests to write dates, times and log entries.
+// Short ways for tests to write dates, times, log entries and lines.
 import time { DayNumber }
 import ./attendance { Entry }
 import ./weekends { WallTime, Weekend }
@@ -14,3 +14,21 @@ pub fn weekend(friday: Str) -> Weekend {
 pub fn check_in(time: Str) -> Entry { Entry { movement: :check_in, at: at(time) } }
 
 pub fn release(time: Str) -> Entry { Entry { movement: :release, at: at(time) } }
+
+// All that Unicode counts as the end of a line.
+pub const line_ends: List<Text> = [
+  "\n",
+  "\r\n",
+  "\r",
+  "\u{b}",
+  "\u{c}",
+  "\u{85}",
+  "\u{2028}",
+  "\u{2029}",
+]
+
+pub fn on_one_line(text: Str) -> Text {
+  var line: Text = text
+  for end in line_ends { line = line.replace(end, " ") }
+  line
+}

@@ -1,6 +1,7 @@
 // These tests run the real main, and the real Go calendar, on a simulated machine.
 import time { Date }
 import server/scenarios { CommandResult, run_command, start_command, write_file }
+import ./helpers { line_ends, on_one_line }
 import ./model { Instant, World }
 
 const ann = """
@@ -137,21 +138,8 @@ test "the report matches a simple model" (world: World, week: WeekNumber) with s
   })
 }
 
-// All that Unicode counts as the end of a line.
-const line_ends: List<Text> = [
-  "\n",
-  "\r\n",
-  "\r",
-  "\u{b}",
-  "\u{c}",
-  "\u{85}",
-  "\u{2028}",
-  "\u{2029}",
-]
-
 test "comments change no report, however lines end" (world: World, remark: Text) with scenarios {
-  var comment = "#{remark}"
-  for end in line_ends { comment = comment.replace(end, " ") }
+  comment = on_one_line("#{remark}")
   now = world.minute(world.weeks.size, :friday_start)
   expected = world.report(now)
   with_tool(() => {
