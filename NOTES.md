@@ -3,13 +3,30 @@
 ## Open questions about the spec
 Each has the answer that the program gives today.
 
+- **Should a one-day line in the calendar be allowed any reason?** It is, unless the reason looks
+  like a range (see below). So `Roof, all month`, `for two weeks`, `reopens Jan 25` and
+  `Thanksgiving and the day after` each close one day, and people forfeit the other weekends with no
+  warning. No list of words can stop that. Having every line give its last day would, but each
+  calendar would have to be rewritten.
+- **Should a calendar say which dates it covers?** It doesn't. An empty file, last year's, or one
+  that's cut short is taken to mean that the jail is open, so a closed weekend shows as forfeited.
+- **Is someone who's taken in on Thursday night on time?** No. With a report time of 00:00, a
+  check-in at 23:55 the night before is "forfeited, no check-in", though they're held until Sunday.
+- **Does a second check-in show that the person had left?** No, the stay goes on until a release is
+  logged. So `in` Friday 10:00, `in` Friday 21:00 and `out` Sunday is served. So is a block whose
+  release was never logged, if the person checks in and out again by Thursday.
+- **What about someone who's held for more than a week?** It earns nothing. The first block has "no
+  release logged", and the next is "forfeited, no check-in".
+- **What if a closure has no end yet?** The clerk has to guess one. With `..9999-12-31`, every
+  unfinished case is refused, and its days served aren't shown.
 - **Does a court holiday close the jail?** Yes, just as a facility closure does. Either one closes
   a weekend if it covers any of its Friday, Saturday and Sunday. A Monday holiday closes nothing.
 - **What if someone was held on a closed weekend,** as when a closure covers only the Sunday? The
   block is postponed and earns nothing, as the spec says. The report shows their check-in beside
   it, so that the clerk can take it up with the court.
 - **What about a no-show, or a release before Sunday?** The spec only speaks of lateness. Each
-  forfeits that one block, with no part credit, even if the person comes back that weekend.
+  forfeits that one block, with no part credit, even if the person comes back that weekend. That
+  goes for a last block with one day left, too. A release at any time on Sunday earns the whole block.
 - **What if a release was never logged?** The block earns nothing until it is, and once its Sunday
   is over the projection adds a weekend in its place.
 - **What do a check-in and a release in the same minute mean?** The log can't say which came first,

@@ -44,7 +44,8 @@ for a bad option, calendar or time zone, and with 3 if output was lost.
     out  2027-01-10 18:00
 
 **The calendar** has a holiday or a closure on each line, with an optional reason. A range has no
-spaces, and a reason can't name more days, so `closure 2027-01-20 through 2027-01-26` is refused.
+spaces. **Only the date or range closes the jail,** whatever the reason says. A reason that looks
+like a range, as in `closure 2027-01-20 Repairs to Jan 26`, is refused, but `Repairs, all week` isn't.
 
     # A date with no year comes back every year.
     holiday  12-25                   Christmas Day
@@ -66,8 +67,9 @@ spaces, and a reason can't name more days, so `closure 2027-01-20 through 2027-0
 - Each served block earns a whole block's days, except that the sentence's last earns only what's
   left. No other block earns any.
 - An open weekend is judged by its own week's entries alone, so a late check-in costs no other block.
-  It's served just when a stay that began on time ends with a release on Sunday or later. A check-in
-  and a release in the same minute are read as NOTES.md says.
+  It's served just when the first release after a timely check-in is on Sunday to Thursday, even if
+  there's another check-in between them. A check-in and a release in the same minute are read as
+  NOTES.md says.
 - No block is forfeited until its grace time is over, and none is served before its Sunday.
 - A block is postponed, and so neither forfeited nor counted, just when the calendar answers with a
   closure for its weekend. It's then due on the next open weekend. No weekend is skipped.
@@ -85,11 +87,12 @@ asked about. If one doesn't, the program stops. This can't see a closure that's 
 **Only tested:**
 - That the Go module finds every closure. So "the finish is never on a closed weekend" is proved of
   the calendar's answers, and tested of its file.
-- Reading dates and the two kinds of file. That includes refusing a range written with spaces, which
+- Reading dates and the two kinds of file. That includes refusing a range in a reason, which
   goes by the spellings in NOTES.md, and can't know every way to say it in words.
-- Passing what was read to the proved code, printing the report, and the exit codes.
+- Reading the options, passing what was read to the proved code, printing the report, and the exit
+  codes.
 
 One test compares the whole command, with the real calendar, against a simple model. It draws ranges
 and yearly holidays on past and future weekends, any grace time, and reports made during a weekend.
-Others try every small log, and every yearly holiday on every weekday. A script runs a sentence that
-lasts from the year 1 to 9999.
+Others try every small log, every yearly holiday on every weekday, every kind of line end, and many
+ways to write a range. A script runs a sentence that lasts from the year 1 to 9999.
