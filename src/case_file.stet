@@ -1,8 +1,8 @@
 // Reads one person's case: the terms of their sentence, and their check-ins and releases.
 import unicode
 import ./attendance { Entry, GraceMinutes, Reporting }
-import ./ledger { Days, Sentence }
-import ./weekends { MinuteOfDay, WallTime, Weekend }
+import ./ledger { Sentence }
+import ./weekends { Days, MinuteOfDay, WallTime, Weekend }
 
 pub data Case { sentence: Sentence, entries: List<Entry> }
 

@@ -1,15 +1,13 @@
-// Lays a sentence out over the court's calendar, a weekend at a time, and credits the days served.
+// Lays a sentence out over the court's calendar, a weekend at a time, and counts the days served.
 import ./attendance { Attendance, Logbook, Reporting, judge }
 import ./court { Calendar, Closure, Court }
-import ./weekends { Weekend }
-
-pub type Days = Int where it >= 1
+import ./weekends { Days, Weekend }
 
 pub data Sentence { days: Days, days_per_block: Days, start: Weekend, reporting: Reporting }
 
 pub type Status = postponed(List<Closure>) | open(Attendance)
 
-pub data Block { weekend: Weekend, status: Status, credit: Int }
+pub data Block { weekend: Weekend, status: Status, earned: Int }
 
 // Has a block for each weekend, from the sentence's first to its projected last.
 pub type Ledger {
@@ -18,15 +16,15 @@ pub type Ledger {
   pub readonly days_served: Int,
 }
   claim 0 <= @days_served <= @sentence.days
-  claim @days_served == @blocks.sum(block => block.credit)
+  claim @days_served == @blocks.sum(block => block.earned)
   // Each served block keeps its days, whatever became of the others.
   claim @days_served == min(@sentence.days, @blocks.count(is_served) * @sentence.days_per_block)
   claim every block in @blocks {
-    (block.credit > 0) == is_served(block) and 0 <= block.credit <= @sentence.days_per_block
+    (block.earned > 0) == is_served(block) and 0 <= block.earned <= @sentence.days_per_block
   }
   // Only the sentence's last block can earn less than a whole one.
   claim every at in 0..@blocks.size - 1 {
-    if is_served(@blocks[at]) { @blocks[at].credit == @sentence.days_per_block }
+    if is_served(@blocks[at]) { @blocks[at].earned == @sentence.days_per_block }
   }
   // No weekend is skipped, and the last is an open one that's needed to finish the sentence.
   claim every at in 0..@blocks.size {
@@ -122,9 +120,9 @@ pub fn Ledger.tally(sentence: Sentence, logbook: Logbook, calendar: Calendar) ->
 
     // The last block earns only what's left of the sentence.
     earnable = min(sentence.days_per_block, sentence.days - days_served)
-    credit = if status is :open(:served) { earnable } else { 0 }
-    days_served += credit
-    blocks.push(Block { weekend, status, credit })
+    earned = if status is :open(:served) { earnable } else { 0 }
+    days_served += earned
+    blocks.push(Block { weekend, status, earned })
 
     if days_to_plan == 0 { return Ledger { sentence, blocks, days_served } }
     weekend = weekend.next() else fail NeverEnds {}

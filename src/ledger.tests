@@ -14,7 +14,7 @@ fn tallied(
   Ledger.tally(sentence, Logbook.new(entries, at(now)), Calendar.load(closed))
 }
 
-fn Ledger.credits(self) -> List<Int> { @blocks.map(block => block.credit) }
+fn Ledger.earnings(self) -> List<Int> { @blocks.map(block => block.earned) }
 
 // A log of the weekends of January 8, 15 and 22, with the second check-in at this time.
 fn three_weekends(second_check_in: Str) -> List<Entry> {
@@ -37,10 +37,10 @@ test "a sentence that hasn't begun is all scheduled" {
 
 test "a late check-in forfeits its own block, and adds one weekend" {
   on_time = tallied(8, three_weekends("18:30"), "2027-01-25 09:00")
-  expect on_time.credits() == [2, 2, 2, 0] and on_time.last_weekend() == weekend("2027-01-29")
+  expect on_time.earnings() == [2, 2, 2, 0] and on_time.last_weekend() == weekend("2027-01-29")
 
   late = tallied(8, three_weekends("18:31"), "2027-01-25 09:00")
-  expect late.credits() == [2, 0, 2, 0, 0] and late.last_weekend() == weekend("2027-02-05")
+  expect late.earnings() == [2, 0, 2, 0, 0] and late.last_weekend() == weekend("2027-02-05")
   expect late.blocks[1].status == :open(:late)
 }
 
@@ -48,7 +48,7 @@ test "a closed weekend is neither forfeited nor counted, whatever the log says" 
   entries = three_weekends(each("18:00", "23:00"))
   ledger = tallied(6, entries, "2027-01-25 09:00", closed: "holiday 2027-01-17")
   expect ledger.blocks[1].status is :postponed(_)
-  expect ledger.credits() == [2, 0, 2, 0] and ledger.last_weekend() == weekend("2027-01-29")
+  expect ledger.earnings() == [2, 0, 2, 0] and ledger.last_weekend() == weekend("2027-01-29")
 }
 
 test "the finish moves past any run of closed weekends" {
@@ -58,19 +58,19 @@ test "the finish moves past any run of closed weekends" {
 
 test "the last block earns only what's left, and a weekend after it earns nothing" {
   ledger = tallied(3, three_weekends("18:00"), "2027-06-01 09:00")
-  expect ledger.credits() == [2, 1] and ledger.days_left() == 0
+  expect ledger.earnings() == [2, 1] and ledger.days_left() == 0
   expect ledger.last_weekend() == weekend("2027-01-15")
 }
 
 test "a served block earns all of its days while an earlier one still has to be made up" {
   no_first_release = three_weekends("18:00").filter(entry => entry != release("2027-01-10 18:00"))
-  expect tallied(3, no_first_release, "2027-01-18 09:00").credits() == [0, 2, 0]
-  expect tallied(3, no_first_release, "2027-01-25 09:00").credits() == [0, 2, 1]
+  expect tallied(3, no_first_release, "2027-01-18 09:00").earnings() == [0, 2, 0]
+  expect tallied(3, no_first_release, "2027-01-25 09:00").earnings() == [0, 2, 1]
 }
 
 test "a block that's under way is counted on, but not yet credited" {
   ledger = tallied(2, [check_in("2027-01-08 18:00")], "2027-01-09 09:00")
-  expect ledger.credits() == [0] and ledger.days_left() == 2
+  expect ledger.earnings() == [0] and ledger.days_left() == 2
 }
 
 test "being sent away for coming too early doesn't move the finish" {

@@ -198,7 +198,7 @@ pub fn status(log: [Logged], deadline: Int, now: Int) -> Text {
   if was_late { "forfeited, late" } else { "forfeited, no check-in" }
 }
 
-// Works the report out, one day of credit at a time, with single spaces between its words.
+// Works the report out, one day of the sentence at a time, with single spaces between its words.
 pub fn World.report(self, now: Int) -> List<Text> {
   var rows = List<Text>(), served = 0, planned = 0, week = 0
   while planned < @days {

@@ -45,7 +45,7 @@ fn block_table(tally: Ledger, logbook: Logbook) -> Text {
       :open(seen) => attendance_text(seen)
     }
 
-    rows.push([day_text(block.weekend.friday), status, "{block.credit}", details(block, logbook)])
+    rows.push([day_text(block.weekend.friday), status, "{block.earned}", details(block, logbook)])
   }
 
   unicode.format_table(rows, [:left, :left, :right])

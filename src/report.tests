@@ -1,9 +1,9 @@
 import ./attendance { Reporting, judge }
 import ./court { Calendar }
 import ./helpers { at, check_in, release, weekend }
-import ./ledger { Days, Sentence }
+import ./ledger { Sentence }
 import ./model { Instant, Logged }
-import ./weekends { WallTime }
+import ./weekends { Days, WallTime }
 
 fn reported(days: Days, entries: [Entry], now: Str, closed: Str = "", title: Str = "dana") -> Text {
   reporting = Reporting { time: 18 * 60, grace: 30 }

@@ -3,6 +3,8 @@ import time { Date, DayNumber, TimeOfDay }
 
 pub const minutes_per_day = 24 * 60
 
+pub type Days = Int where it >= 1
+
 pub type MinuteOfDay = Int where 0 <= it < minutes_per_day
 
 pub data WallTime { day: DayNumber, minute: MinuteOfDay }
