@@ -1,12 +1,14 @@
-// Reads one person's case: the terms of their sentence, and their check-ins and releases.
+// Reads one person's case: the terms of their sentence, their check-ins and releases, and the
+// court's orders.
 import unicode
 import ./attendance { Entry, GraceMinutes, Reporting }
+import ./court_orders { Order, Ruling, Subject }
 import ./ledger { Sentence }
 import ./weekends { Days, MinuteOfDay, WallTime, Weekend }
 
-pub data Case { sentence: Sentence, entries: List<Entry> }
+pub data Case { sentence: Sentence, entries: List<Entry>, orders: List<Order> }
 
-// A line begins with one of these words. Each but `in` and `out` has to come exactly once.
+// A line begins with one of these words. Each but `in`, `out` and `order` has to come exactly once.
 pub table Key   | word: Str       | takes: Str {
   sentence_days | "sentence-days" | "a whole number of days, at least 1"
   block_days    | "block-days"    | "a whole number of days, at least 1"
@@ -15,9 +17,10 @@ pub table Key   | word: Str       | takes: Str {
   grace_minutes | "grace-minutes" | "a whole number of minutes, from 0 to 1440"
   check_in      | "in"            | "a date and a time, as in 2027-01-08 18:00"
   release       | "out"           | "a date and a time, as in 2027-01-10 18:00"
+  order         | "order"         | "a date, and then credit DAYS"
 }
 
-pub type Mistake = unknown_word | bad_value(Key) | repeated(Key)
+pub type Mistake = unknown_word | bad_value(Key) | repeated(Key) | repeated_order(Subject)
 
 pub type InvalidCase = at_line(Int, Mistake) | missing(Key)
 
@@ -26,6 +29,9 @@ pub fn InvalidCase.message(self) -> Text {
     :missing(key) => "there's no {key.word} line"
     :at_line(number, :bad_value(key)) => "line {number}: \"{key.word}\" takes {key.takes}"
     :at_line(number, :repeated(key)) => "line {number}: there's already a {key.word} line"
+    :at_line(number, :repeated_order(Subject { kind, day })) => {
+      "line {number}: there's already a {kind.name} dated {weekends.day_text(day)}"
+    }
     :at_line(number, :unknown_word) => {
       "line {number}: expected one of {Key.all.map(key => key.word).join(", ")}"
     }
@@ -40,6 +46,7 @@ type Draft {
   report_time: MinuteOfDay? = none,
   grace: GraceMinutes? = none,
   entries: List<Entry> = [],
+  orders: Map<Subject, Order> = Map(),
 }
 
 fn set_once<T>(edit term: T?, key: Key, take value: T?) {
@@ -54,6 +61,21 @@ fn parse_grace(text: Str) -> GraceMinutes? { GraceMinutes.of(try text.to_int()) 
 
 fn parse_start(text: Str) -> Weekend? { Weekend.starting(try weekends.parse_day(text)) }
 
+fn parse_ruling(word: Str, value: Str) -> Ruling? {
+  match try court_orders.Kind.from_name(word) {
+    :credit => :credit(try parse_days(value))
+  }
+}
+
+fn parse_order(text: Str) -> Order {
+  malformed = Mistake.bad_value(:order)
+  words = text.words().list()
+  [date_text, word, value, ..] = words else fail malformed
+  date = weekends.parse_day(date_text) else fail malformed
+  ruling = parse_ruling(word, value) else fail malformed
+  Order { date, ruling, reason: words[3..].join(" ") }
+}
+
 fn Draft.add(edit self, word: Str, value: Str) {
   key = Key.all.first_where(each => each.word == word) else fail Mistake.unknown_word
   match key {
@@ -65,6 +87,12 @@ fn Draft.add(edit self, word: Str, value: Str) {
     :check_in | :release => {
       at = WallTime.parse(value) else fail Mistake.bad_value(key)
       @entries.push(Entry { movement: if key is :check_in { :check_in } else { :release }, at })
+    }
+    :order => {
+      order = parse_order(value)
+      subject = order.subject()
+      if @orders.has(subject) { fail Mistake.repeated_order(subject) }
+      @orders[subject] = order
     }
   }
 }
@@ -94,5 +122,5 @@ pub fn parse(text: Str) -> Case {
     },
   }
 
-  Case { sentence, entries: draft.entries }
+  Case { sentence, entries: draft.entries, orders: draft.orders.values() }
 }

@@ -1,4 +1,4 @@
-import ./helpers { check_in, line_ends, release, weekend }
+import ./helpers { check_in, credit, line_ends, on_one_line, release, weekend }
 
 const terms =
   "sentence-days 10\nblock-days 2\nstart 2027-01-08\nreport-time 18:00\ngrace-minutes 30\n"
@@ -10,6 +10,7 @@ test "lines may come in any order, with comments and Windows line ends" {
   expect parse(text) == Case {
     sentence: Sentence { days: 10, days_per_block: 2, start: weekend("2027-01-08"), reporting },
     entries: [release("2027-01-10 18:05"), check_in("2027-01-08 17:55")],
+    orders: [],
   }
 }
 
@@ -23,7 +24,14 @@ test "a mistake has its line's number, whichever way lines end" {
   expect parse("# Dana Reyes{end}{end}arrived{end}") fails InvalidCase.at_line(3, :unknown_word)
 }
 
-test "any case reads back as it's written" (written: Case) {
+test "any case reads back as it's written" (drawn: Case) {
+  // A file can't hold two orders on one subject, or a reason with a comment or a line end in it.
+  orders = Map.of(drawn.orders, order => {
+    reason = on_one_line(order.reason).replace("#", "").words().list().join(" ")
+    (order.subject(), Order { ..order, reason })
+  })
+
+  written = Case { ..drawn, orders: orders.values() }
   sentence = written.sentence
   var text = "sentence-days {sentence.days}\nblock-days {sentence.days_per_block}\n"
   text.add("start {weekends.day_text(sentence.start.friday)}\n")
@@ -31,6 +39,14 @@ test "any case reads back as it's written" (written: Case) {
   text.add("grace-minutes {sentence.reporting.grace}\n")
   for entry in written.entries {
     text.add(if entry.movement is :check_in { "in {entry.at}\n" } else { "out {entry.at}\n" })
+  }
+
+  for order in written.orders {
+    ruling = match order.ruling {
+      :credit(days) => "credit {days}"
+    }
+
+    text.add("order {weekends.day_text(order.date)} {ruling} {order.reason}\n")
   }
 
   expect parse(text) == written
@@ -62,10 +78,47 @@ test "a value that's out of range or malformed is refused" {
   expect parse("\n{line}\n{terms}") fails InvalidCase.at_line(2, :bad_value(_))
 }
 
+test "an order may stand anywhere, and its reason may say anything up to a comment" {
+  reason = "Held 2026-11-02 through 2026-11-04, order 7"
+  text = "order\t2027-01-04  credit 3  {reason} # typed by Al\n{terms}order 2027-01-02 credit 1#x"
+  expect parse(text).orders == [credit("2027-01-04", 3, reason), credit("2027-01-02", 1)]
+}
+
+test "a malformed order is refused" {
+  rest = each(
+    "",
+    "2027-01-04",
+    "2027-01-04 credit",
+    "2027-01-04 credit # 3",
+    "2027-01-04 credit 0",
+    "2027-01-04 credit -1",
+    "2027-01-04 credit 1.5",
+    "2027-01-04 credit 3, Held on arrest",
+    "2027-01-04 credit 99999999999999999999",
+    "2027-01-04 pardon 3",
+    "2027-01-04 09:00 credit 3",
+    "2027-02-30 credit 3",
+    "credit 3 2027-01-04",
+  )
+  expect parse("{terms}order {rest}") fails InvalidCase.at_line(6, :bad_value(:order))
+}
+
+// What the clerk is told about a case that has these lines after its five terms.
+fn refusal(lines: Str) -> Text? {
+  _ = parse(terms + lines) catch e { return e.message() }
+  none
+}
+
+test "a second credit with the same date is refused, whatever its days" {
+  expect refusal("order 2027-01-04 credit 1\n\norder 2027-01-04 credit {each(1, 2)} Again")
+    == "line 8: there's already a credit dated 2027-01-04"
+  expect refusal("order 2027-01-04 credit 1\norder 2027-01-05 credit 1") is none
+}
+
 expect parse("{terms}arrived 2027-01-08 18:00") fails InvalidCase.at_line(6, :unknown_word)
 
 test "a damaged case is read or refused, and never crashes" (position: u16, damage: Char) {
-  text = "{terms}in 2027-01-08 17:55\n"
+  text = "{terms}in 2027-01-08 17:55\norder 2027-01-04 credit 3 Held\n"
   at = Int(position) % text.size
   _ = parse("{text[..at]}{damage}{text[at + 1..]}") catch e { expect e.message() != "" }
 }

@@ -1,7 +1,8 @@
-// Short ways for tests to write dates, times, log entries and lines.
+// Short ways for tests to write dates, times, log entries, orders and lines.
 import time { DayNumber }
 import ./attendance { Entry }
-import ./weekends { WallTime, Weekend }
+import ./court_orders { Order }
+import ./weekends { Days, WallTime, Weekend }
 
 pub fn day(text: Str) -> DayNumber { weekends.parse_day(text) else panic("that's not a date") }
 
@@ -14,6 +15,10 @@ pub fn weekend(friday: Str) -> Weekend {
 pub fn check_in(time: Str) -> Entry { Entry { movement: :check_in, at: at(time) } }
 
 pub fn release(time: Str) -> Entry { Entry { movement: :release, at: at(time) } }
+
+pub fn credit(date: Str, days: Days, reason: Str = "") -> Order {
+  Order { date: day(date), ruling: :credit(days), reason }
+}
 
 // All that Unicode counts as the end of a line.
 pub const line_ends: List<Text> = [

@@ -1,6 +1,8 @@
 // Lays a sentence out over the court's calendar, a weekend at a time, and counts the days served.
+import time { DayNumber }
 import ./attendance { Attendance, Logbook, Reporting, judge }
 import ./court { Calendar, Closure, Court }
+import ./court_orders { Order, credit_counted, days_given, in_listing_order }
 import ./weekends { Days, Weekend }
 
 pub data Sentence { days: Days, days_per_block: Days, start: Weekend, reporting: Reporting }
@@ -9,16 +11,22 @@ pub type Status = postponed(List<Closure>) | open(Attendance)
 
 pub data Block { weekend: Weekend, status: Status, earned: Int }
 
-// Has a block for each weekend, from the sentence's first to its projected last.
+// Has a block for each weekend, from the sentence's first to its projected last. It has none if
+// credit covers the whole sentence.
 pub type Ledger {
   pub readonly sentence: Sentence,
+  orders: List<Order>,
+  today: DayNumber,
+  pub readonly days_by_credit: Int,
   pub readonly blocks: List<Block>,
   pub readonly days_served: Int,
 }
   claim 0 <= @days_served <= @sentence.days
-  claim @days_served == @blocks.sum(block => block.earned)
+  claim @days_served == @days_by_credit + @blocks.sum(block => block.earned)
+  claim 0 <= @days_by_credit == min(@sentence.days, @orders.sum(order => days_given(order, @today)))
   // Each served block keeps its days, whatever became of the others.
-  claim @days_served == min(@sentence.days, @blocks.count(is_served) * @sentence.days_per_block)
+  claim @days_served
+    == min(@sentence.days, @days_by_credit + @blocks.count(is_served) * @sentence.days_per_block)
   claim every block in @blocks {
     (block.earned > 0) == is_served(block) and 0 <= block.earned <= @sentence.days_per_block
   }
@@ -30,9 +38,12 @@ pub type Ledger {
   claim every at in 0..@blocks.size {
     @blocks[at].weekend.friday == @sentence.start.friday + 7 * at
   }
-  claim @blocks.size > 0 and is_served_or_ahead(@blocks[@blocks.size - 1])
-  claim @blocks.count(is_served_or_ahead) * @sentence.days_per_block >= @sentence.days
-  claim (@blocks.count(is_served_or_ahead) - 1) * @sentence.days_per_block < @sentence.days
+  claim (@blocks.size == 0) == (@days_by_credit == @sentence.days)
+  claim @blocks.size == 0 or is_served_or_ahead(@blocks[@blocks.size - 1])
+  claim @days_by_credit + @blocks.count(is_served_or_ahead) * @sentence.days_per_block
+    >= @sentence.days
+  claim @days_by_credit + (@blocks.count(is_served_or_ahead) - 1) * @sentence.days_per_block
+    < @sentence.days
 
 spec fn is_postponed(block: Block) -> Bool { block.status is :postponed(_) }
 
@@ -65,8 +76,15 @@ fn status_of(
   :open(judge(weekend, reporting, logbook.week(weekend), logbook.now))
 }
 
-pub fn Ledger.tally(sentence: Sentence, logbook: Logbook, calendar: Calendar) -> Ledger {
-  claim if succeeds { result.sentence == sentence }
+pub fn Ledger.tally(
+  sentence: Sentence,
+  logbook: Logbook,
+  orders: [Order],
+  calendar: Calendar,
+) -> Ledger {
+  claim if succeeds {
+    result.sentence == sentence and result.orders == orders and result.today == logbook.now.day
+  }
 
   // The calendar is asked about each block's weekend, and a block is postponed just if it's closed.
   claim if succeeds {
@@ -94,19 +112,26 @@ pub fn Ledger.tally(sentence: Sentence, logbook: Logbook, calendar: Calendar) ->
       }
   }
 
-  // And those that were open, and served or still ahead, were too few.
+  // And those that were open, and served or still ahead, were too few for what credit leaves.
   claim if fails {
     Court.closures.calls.count(call => {
       call.result == [] and is_usable(call.args.weekend, sentence, logbook)
-    }) * sentence.days_per_block < sentence.days
+    }) * sentence.days_per_block
+      < sentence.days - orders.sum(order => days_given(order, logbook.now.day))
   }
 
+  today = logbook.now.day
+  days_by_credit = credit_counted(orders, today, sentence.days)
   var blocks = List<Block>(), weekend = sentence.start
-  var days_served = 0, days_to_plan: Int = sentence.days
+  var days_served = days_by_credit, days_to_plan = sentence.days - days_by_credit
+  if days_to_plan == 0 {
+    return Ledger { sentence, orders, today, days_by_credit, blocks, days_served }
+  }
+
   loop {
     invariant days_to_plan
-      == sentence.days - blocks.count(is_served_or_ahead) * sentence.days_per_block
-    invariant days_served == blocks.count(is_served) * sentence.days_per_block
+      == sentence.days - days_by_credit - blocks.count(is_served_or_ahead) * sentence.days_per_block
+    invariant days_served == days_by_credit + blocks.count(is_served) * sentence.days_per_block
     invariant 0 < days_to_plan <= sentence.days - days_served
     invariant Court.closures.calls.map(call => call.args.weekend)
       == blocks.map(block => block.weekend)
@@ -124,7 +149,10 @@ pub fn Ledger.tally(sentence: Sentence, logbook: Logbook, calendar: Calendar) ->
     days_served += earned
     blocks.push(Block { weekend, status, earned })
 
-    if days_to_plan == 0 { return Ledger { sentence, blocks, days_served } }
+    if days_to_plan == 0 {
+      return Ledger { sentence, orders, today, days_by_credit, blocks, days_served }
+    }
+
     weekend = weekend.next() else fail NeverEnds {}
   }
 }
@@ -140,15 +168,20 @@ pub fn Ledger.days_left(self) -> Int {
   @sentence.days - @days_served
 }
 
-pub fn Ledger.last_weekend(self) -> Weekend {
-  claim every block in @blocks {
-    block.weekend.friday <= result.friday
-      and if block.weekend == result { block.status is :open(_) }
+// Returns none if credit covers the whole sentence.
+pub fn Ledger.last_weekend(self) -> Weekend? {
+  claim (result is none) == (@days_by_credit == @sentence.days)
+  claim if result is some(last) {
+    every block in @blocks {
+      block.weekend.friday <= last.friday and if block.weekend == last { block.status is :open(_) }
+    }
   }
 
-  claim any block in @blocks { block.weekend == result }
+  claim if result is some(last) {
+    any block in @blocks { block.weekend == last }
+  }
 
-  @blocks[@blocks.size - 1].weekend
+  @blocks.last()?.weekend
 }
 
 // Returns, for each block, the weekend that it's due on: its own, or the one that it's postponed
@@ -158,7 +191,8 @@ pub fn Ledger.due_weekends(self) -> List<Weekend> {
   claim every at in 0..@blocks.size { is_first_open_from(at, result[at], @blocks) }
 
   // Going backward, the next open weekend is the last one seen.
-  var next_open = @last_weekend(), due = List.filled(@blocks.size, next_open)
+  last = @last_weekend() else return []
+  var next_open = last, due = List.filled(@blocks.size, next_open)
   for at in reverse 0..@blocks.size {
     invariant is_first_open_from(min(at, @blocks.size - 1), next_open, @blocks)
     invariant every later in at..@blocks.size { is_first_open_from(later, due[later], @blocks) }
@@ -176,4 +210,22 @@ spec fn is_first_open_from(from: Int, weekend: Weekend, blocks: [Block]) -> Bool
       and not is_postponed(blocks[to])
       and every between in from..to { is_postponed(blocks[between]) }
   }
+}
+
+pub type Outcome = counted(Int) | not_yet_in_force
+
+// Returns every order with what it did, earliest first.
+pub fn Ledger.outcomes(self) -> List<(Order, Outcome)> {
+  var outcomes = List<(Order, Outcome)>(), uncounted = @days_by_credit
+  for order in in_listing_order(@orders) {
+    outcome: Outcome = match order.ruling {
+      _ if not order.is_in_force(@today) => :not_yet_in_force
+      :credit(days) => :counted(min(days, uncounted))
+    }
+
+    if outcome is :counted(days) { uncounted -= days }
+    outcomes.push((order, outcome))
+  }
+
+  outcomes
 }

@@ -1,5 +1,5 @@
 import ./attendance { Entry }
-import ./helpers { at, check_in, day, release, weekend }
+import ./helpers { at, check_in, credit, day, release, weekend }
 
 // Tallies a sentence of two days a block, with the grace time ending at 18:30.
 fn tallied(
@@ -8,10 +8,11 @@ fn tallied(
   now: Str,
   closed: Str = "",
   start: Str = "2027-01-08",
+  orders: [Order] = [],
 ) -> Ledger {
   reporting = Reporting { time: 18 * 60, grace: 30 }
   sentence = Sentence { days, days_per_block: 2, start: weekend(start), reporting }
-  Ledger.tally(sentence, Logbook.new(entries, at(now)), Calendar.load(closed))
+  Ledger.tally(sentence, Logbook.new(entries, at(now)), orders, Calendar.load(closed))
 }
 
 fn Ledger.earnings(self) -> List<Int> { @blocks.map(block => block.earned) }
@@ -97,4 +98,27 @@ test "a sentence is refused if yearly holidays leave no weekend open" {
   })
 
   expect tallied(1, [], "2027-01-07 09:00", closed.join("\n"), "9990-01-05") fails NeverEnds {}
+}
+
+test "credit counts before any block, so the last earns less and later ones leave" {
+  orders = [credit("2027-01-25", 3)]
+  before = tallied(6, three_weekends("18:00"), "2027-01-24 23:59", orders: orders)
+  expect before.earnings() == [2, 2, 2] and before.days_by_credit == 0
+
+  after = tallied(6, three_weekends("18:00"), "2027-01-25 00:00", orders: orders)
+  expect after.earnings() == [2, 1] and after.days_by_credit == 3 and after.days_served == 6
+}
+
+test "credits count earliest first, up to the sentence, however large they are" {
+  huge = Int.max_value()
+  orders = [credit("2027-01-06", huge), credit("2027-01-05", huge), credit("2027-01-04", 1)]
+  ledger = tallied(4, [], "2027-01-07 09:00", orders: orders)
+  expect ledger.outcomes().map(each => each.1) == [:counted(1), :counted(3), :counted(0)]
+  expect ledger.days_served == 4 and ledger.blocks == [] and ledger.last_weekend() is none
+}
+
+test "a sentence that credit covers needs no open weekend" {
+  closed = "closure 2027-01-01..9999-12-31"
+  expect tallied(4, [], "2027-01-07 09:00", closed, orders: [credit("2027-01-04", 4)]).days_left()
+    == 0
 }

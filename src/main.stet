@@ -53,7 +53,7 @@ fn report_on(file: cli.FileOrDash, calendar: Calendar, now: WallTime) -> Text {
   text = bytes.utf8() else fail Problem { message: "{name}: the text isn't UTF-8" }
   record = case_file.parse(text) catch e { fail Problem { message: "{name}: {e.message()}" } }
   logbook = Logbook.new(record.entries, now)
-  tally = Ledger.tally(record.sentence, logbook, calendar) catch _ {
+  tally = Ledger.tally(record.sentence, logbook, record.orders, calendar) catch _ {
     fail Problem { message: "{name}: there aren't enough open weekends before the year 10000" }
   }
 

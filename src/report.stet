@@ -3,7 +3,8 @@ import printf
 import unicode
 import ./attendance { Attendance, Entry, Logbook }
 import ./court { Closure }
-import ./ledger { Block, Ledger }
+import ./court_orders { Order }
+import ./ledger { Block, Ledger, Outcome }
 import ./weekends { Weekend, day_text, friday_of, minute_text }
 
 table attendance_text(seen: Attendance) -> Str {
@@ -51,11 +52,31 @@ fn block_table(tally: Ledger, logbook: Logbook) -> Text {
   unicode.format_table(rows, [:left, :left, :right])
 }
 
+fn order_text(order: Order, outcome: Outcome) -> Text {
+  ruling = match order.ruling {
+    :credit(days) => "credit {days}"
+  }
+
+  effect: Text = match outcome {
+    :counted(days) => "counted {days}"
+    :not_yet_in_force => "not yet in force"
+  }
+
+  reason = if order.reason.is_empty() {
+    ""
+  } else {
+    " ({printf.replace_control_chars(order.reason)})"
+  }
+
+  "Order of {day_text(order.date)}: {ruling}, {effect}{reason}"
+}
+
 // Says why an entry is in no block's row. It may be a mistyped date, so it's never just dropped.
 fn why_left_out(entry: Entry, tally: Ledger, logbook: Logbook) -> Str? {
   if not entry.is_known(logbook.now) { return "is after the time of this report" }
   if entry.at.day < tally.sentence.start.friday { return "is before the first weekend" }
-  if friday_of(entry.at.day) > tally.last_weekend().friday { return "is after the last weekend" }
+  last = tally.last_weekend() else return "is not needed"
+  if friday_of(entry.at.day) > last.friday { return "is after the last weekend" }
   none
 }
 
@@ -64,18 +85,21 @@ fn summary(tally: Ledger) -> Text {
   days = sentence.days.with_noun("day", "days")
   grace = sentence.reporting.grace.with_noun("minute", "minutes")
   outlook = if tally.days_left() == 0 { "complete" } else { "projected" }
+  by_credit = if tally.days_by_credit > 0 { " ({tally.days_by_credit} by credit)" } else { "" }
+  last = if tally.last_weekend() is some(weekend) { "{weekend}" } else { "none" }
   """
     Sentence:      {days}, {sentence.days_per_block} for each block
     Check-in:      Friday {minute_text(sentence.reporting.time)}, with {grace} of grace
-    Days served:   {tally.days_served}
+    Days served:   {tally.days_served}{by_credit}
     Days left:     {tally.days_left()}
-    Last weekend:  {tally.last_weekend()} ({outlook})
+    Last weekend:  {last} ({outlook})
     """
 }
 
 pub fn write(title: Str, tally: Ledger, logbook: Logbook, entries: [Entry]) -> Text {
   var text = "{printf.replace_control_chars(title)}, as of {logbook.now}\n{summary(tally)}\n\n"
-  text.add(block_table(tally, logbook))
+  if not tally.blocks.is_empty() { text.add(block_table(tally, logbook)) }
+  for (order, outcome) in tally.outcomes() { text.add("{order_text(order, outcome)}\n") }
   for entry in entries {
     reason = why_left_out(entry, tally, logbook) else continue
     text.add("Not counted: {entry.word()} {entry.at} {reason}\n")

@@ -1,15 +1,22 @@
 import ./attendance { Reporting, judge }
 import ./court { Calendar }
-import ./helpers { at, check_in, release, weekend }
+import ./helpers { at, check_in, credit, release, weekend }
 import ./ledger { Sentence }
 import ./model { Instant, Logged }
 import ./weekends { Days, WallTime }
 
-fn reported(days: Days, entries: [Entry], now: Str, closed: Str = "", title: Str = "dana") -> Text {
+fn reported(
+  days: Days,
+  entries: [Entry],
+  now: Str,
+  closed: Str = "",
+  title: Str = "dana",
+  orders: [Order] = [],
+) -> Text {
   reporting = Reporting { time: 18 * 60, grace: 30 }
   sentence = Sentence { days, days_per_block: 2, start: weekend("2027-01-08"), reporting }
   logbook = Logbook.new(entries, at(now))
-  write(title, Ledger.tally(sentence, logbook, Calendar.load(closed)), logbook, entries)
+  write(title, Ledger.tally(sentence, logbook, orders, Calendar.load(closed)), logbook, entries)
 }
 
 test "every status has its row, with what it rests on" {
@@ -71,9 +78,33 @@ test "entries that are in no block are listed" {
     """
 }
 
+test "a sentence that credit covers has no table, and needs none of its entries" {
+  entries =
+    ["2027-01-07", "2027-01-08", "2027-01-29", "2027-02-05"].map(date => check_in("{date} 18:00"))
+  orders = [credit("2027-02-02", 1), credit("2027-02-01", 5, "Treatment"), credit("2027-01-04", 1)]
+  expect reported(4, entries, "2027-02-01 09:00", orders: orders) == """
+    dana, as of 2027-02-01 09:00
+    Sentence:      4 days, 2 for each block
+    Check-in:      Friday 18:00, with 30 minutes of grace
+    Days served:   4 (4 by credit)
+    Days left:     0
+    Last weekend:  none (complete)
+
+    Order of 2027-01-04: credit 1, counted 1
+    Order of 2027-02-01: credit 5, counted 3 (Treatment)
+    Order of 2027-02-02: credit 1, not yet in force
+    Not counted: in 2027-01-07 18:00 is before the first weekend
+    Not counted: in 2027-01-08 18:00 is not needed
+    Not counted: in 2027-01-29 18:00 is not needed
+    Not counted: in 2027-02-05 18:00 is after the time of this report
+
+    """
+}
+
 test "a reason or a file's name can't send commands to the terminal" {
-  text = reported(1, [], "2027-01-07 09:00", "holiday 01-08 \u{1b}[2J", "\u{1b}[2J")
-  expect not text.has(0x1b) and text.count("[2J") == 2
+  orders = [credit("2027-02-01", 1, "\u{1b}[2J")]
+  text = reported(1, [], "2027-01-07 09:00", "holiday 01-08 \u{1b}[2J", "\u{1b}[2J", orders)
+  expect not text.has(0x1b) and text.count("[2J") == 3
 }
 
 // Random logs seldom have two entries in one minute, so this tries every log that can be made of a

@@ -1,0 +1,44 @@
+// What a judge has ordered in a case, and which of it is in force on a given day.
+import time { DayNumber }
+import ./weekends { Days }
+
+pub type Ruling = credit(Days)
+
+pub data Order { date: DayNumber, ruling: Ruling, reason: Text }
+
+pub fn Order.is_in_force(self, today: DayNumber) -> Bool { @date <= today }
+
+// Orders of one date are listed in this order.
+pub type Kind = credit
+
+// What a case may have only one order for: a credit's date.
+pub data Subject { kind: Kind, day: DayNumber }
+
+pub fn Order.subject(self) -> Subject {
+  match @ruling {
+    :credit(_) => Subject { kind: :credit, day: @date }
+  }
+}
+
+pub fn in_listing_order(orders: [Order]) -> List<Order> {
+  orders.sorted_by(order => (order.date, Int(order.subject().kind), order.subject().day))
+}
+
+// The days that this order gives in a report on that day.
+pub spec fn days_given(order: Order, today: Int) -> Int {
+  if order.ruling is :credit(days) and order.date <= today { days } else { 0 }
+}
+
+// Adds up the credits that are in force, as far as the sentence.
+pub fn credit_counted(orders: [Order], today: DayNumber, sentence_days: Days) -> Int {
+  claim 0 <= result == min(sentence_days, orders.sum(order => days_given(order, today)))
+
+  var counted = 0
+  for order in orders {
+    if order.ruling is :credit(days) and order.is_in_force(today) {
+      counted += min(days, sentence_days - counted)
+    }
+  }
+
+  counted
+}
