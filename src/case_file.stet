@@ -17,7 +17,7 @@ pub table Key   | word: Str       | takes: Str {
   grace_minutes | "grace-minutes" | "a whole number of minutes, from 0 to 1440"
   check_in      | "in"            | "a date and a time, as in 2027-01-08 18:00"
   release       | "out"           | "a date and a time, as in 2027-01-10 18:00"
-  order         | "order"         | "a date, and then credit DAYS"
+  order         | "order"         | "a date, and then credit DAYS or excuse FRIDAY"
 }
 
 pub type Mistake = unknown_word | bad_value(Key) | repeated(Key) | repeated_order(Subject)
@@ -30,7 +30,8 @@ pub fn InvalidCase.message(self) -> Text {
     :at_line(number, :bad_value(key)) => "line {number}: \"{key.word}\" takes {key.takes}"
     :at_line(number, :repeated(key)) => "line {number}: there's already a {key.word} line"
     :at_line(number, :repeated_order(Subject { kind, day })) => {
-      "line {number}: there's already a {kind.name} dated {weekends.day_text(day)}"
+      order = if kind is :credit { "a credit dated" } else { "an order to {kind.name}" }
+      "line {number}: there's already {order} {weekends.day_text(day)}"
     }
     :at_line(number, :unknown_word) => {
       "line {number}: expected one of {Key.all.map(key => key.word).join(", ")}"
@@ -59,11 +60,12 @@ fn parse_days(text: Str) -> Days? { Days.of(try text.to_int()) }
 
 fn parse_grace(text: Str) -> GraceMinutes? { GraceMinutes.of(try text.to_int()) }
 
-fn parse_start(text: Str) -> Weekend? { Weekend.starting(try weekends.parse_day(text)) }
+fn parse_weekend(text: Str) -> Weekend? { Weekend.starting(try weekends.parse_day(text)) }
 
 fn parse_ruling(word: Str, value: Str) -> Ruling? {
   match try court_orders.Kind.from_name(word) {
     :credit => :credit(try parse_days(value))
+    :excuse => :excuse(try parse_weekend(value))
   }
 }
 
@@ -81,7 +83,7 @@ fn Draft.add(edit self, word: Str, value: Str) {
   match key {
     :sentence_days => set_once(edit @days, key, parse_days(value))
     :block_days => set_once(edit @days_per_block, key, parse_days(value))
-    :start => set_once(edit @start, key, parse_start(value))
+    :start => set_once(edit @start, key, parse_weekend(value))
     :report_time => set_once(edit @report_time, key, weekends.parse_minute(value))
     :grace_minutes => set_once(edit @grace, key, parse_grace(value))
     :check_in | :release => {

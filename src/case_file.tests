@@ -44,6 +44,7 @@ test "any case reads back as it's written" (drawn: Case) {
   for order in written.orders {
     ruling = match order.ruling {
       :credit(days) => "credit {days}"
+      :excuse(named) => "excuse {weekends.day_text(named.friday)}"
     }
 
     text.add("order {weekends.day_text(order.date)} {ruling} {order.reason}\n")
@@ -95,6 +96,12 @@ test "a malformed order is refused" {
     "2027-01-04 credit 1.5",
     "2027-01-04 credit 3, Held on arrest",
     "2027-01-04 credit 99999999999999999999",
+    "2027-01-04 credit 2027-01-08",
+    "2027-01-04 excuse",
+    "2027-01-04 excuse 3",
+    "2027-01-04 excuse 2027-01-07",
+    "2027-01-04 excuse 2027-01-09",
+    "2027-01-04 excuse 2027-01-08..2027-01-15",
     "2027-01-04 pardon 3",
     "2027-01-04 09:00 credit 3",
     "2027-02-30 credit 3",
@@ -113,6 +120,13 @@ test "a second credit with the same date is refused, whatever its days" {
   expect refusal("order 2027-01-04 credit 1\n\norder 2027-01-04 credit {each(1, 2)} Again")
     == "line 8: there's already a credit dated 2027-01-04"
   expect refusal("order 2027-01-04 credit 1\norder 2027-01-05 credit 1") is none
+}
+
+test "a second excuse of the same Friday is refused, whatever its date" {
+  first = "order 2027-01-08 excuse 2027-01-08\n"
+  expect refusal("{first}order {each("2027-01-08", "2027-03-01")} excuse 2027-01-08")
+    == "line 7: there's already an order to excuse 2027-01-08"
+  expect refusal("{first}order 2027-01-08 excuse 2027-01-15\norder 2027-01-08 credit 1") is none
 }
 
 expect parse("{terms}arrived 2027-01-08 18:00") fails InvalidCase.at_line(6, :unknown_word)

@@ -1,27 +1,38 @@
 // What a judge has ordered in a case, and which of it is in force on a given day.
 import time { DayNumber }
-import ./weekends { Days }
+import ./weekends { Days, Weekend }
 
-pub type Ruling = credit(Days)
+pub type Ruling = credit(Days) | excuse(Weekend)
 
 pub data Order { date: DayNumber, ruling: Ruling, reason: Text }
 
 pub fn Order.is_in_force(self, today: DayNumber) -> Bool { @date <= today }
 
 // Orders of one date are listed in this order.
-pub type Kind = credit
+pub type Kind = credit | excuse
 
-// What a case may have only one order for: a credit's date.
+// What a case may have only one order for: a credit's date, or the Friday that's excused.
 pub data Subject { kind: Kind, day: DayNumber }
 
 pub fn Order.subject(self) -> Subject {
   match @ruling {
     :credit(_) => Subject { kind: :credit, day: @date }
+    :excuse(weekend) => Subject { kind: :excuse, day: weekend.friday }
   }
 }
 
 pub fn in_listing_order(orders: [Order]) -> List<Order> {
   orders.sorted_by(order => (order.date, Int(order.subject().kind), order.subject().day))
+}
+
+pub spec fn is_ordered(ruling: Ruling, orders: [Order], today: Int) -> Bool {
+  any order in orders { order.ruling == ruling and order.date <= today }
+}
+
+pub fn rulings_in_force(orders: [Order], today: DayNumber) -> Set<Ruling> {
+  claim every ruling: Ruling { result.has(ruling) == is_ordered(ruling, orders, today) }
+
+  Set.of(orders.filter(order => order.is_in_force(today)).map(order => order.ruling))
 }
 
 // The days that this order gives in a report on that day.

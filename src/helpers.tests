@@ -20,6 +20,10 @@ pub fn credit(date: Str, days: Days, reason: Str = "") -> Order {
   Order { date: day(date), ruling: :credit(days), reason }
 }
 
+pub fn excuse(date: Str, friday: Str) -> Order {
+  Order { date: day(date), ruling: :excuse(weekend(friday)), reason: "" }
+}
+
 // All that Unicode counts as the end of a line.
 pub const line_ends: List<Text> = [
   "\n",

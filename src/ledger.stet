@@ -2,12 +2,12 @@
 import time { DayNumber }
 import ./attendance { Attendance, Logbook, Reporting, judge }
 import ./court { Calendar, Closure, Court }
-import ./court_orders { Order, credit_counted, days_given, in_listing_order }
+import ./court_orders { Order, Ruling, credit_counted, days_given, is_ordered }
 import ./weekends { Days, Weekend }
 
 pub data Sentence { days: Days, days_per_block: Days, start: Weekend, reporting: Reporting }
 
-pub type Status = postponed(List<Closure>) | open(Attendance)
+pub type Status = postponed(List<Closure>) | open(Attendance) | excused
 
 pub data Block { weekend: Weekend, status: Status, earned: Int }
 
@@ -53,9 +53,22 @@ spec fn is_served_or_ahead(block: Block) -> Bool {
   block.status is :open(seen) and seen is not (:late | :missed | :left_early | :no_release)
 }
 
-spec fn is_usable(weekend: Weekend, sentence: Sentence, logbook: Logbook) -> Bool {
-  judge(weekend, sentence.reporting, logbook.week(weekend), logbook.now) is not (:late | :missed
-    | :left_early | :no_release)
+// An open weekend is judged by its own week's entries, and the orders in force that name it.
+spec fn status_if_open(
+  weekend: Weekend,
+  sentence: Sentence,
+  logbook: Logbook,
+  orders: [Order],
+) -> Status {
+  seen = judge(weekend, sentence.reporting, logbook.week(weekend), logbook.now)
+  has_excuse = is_ordered(:excuse(weekend), orders, logbook.now.day)
+  if has_excuse and seen is not (:served | :in_custody | :no_release) { return :excused }
+  :open(seen)
+}
+
+spec fn is_usable(weekend: Weekend, sentence: Sentence, logbook: Logbook, orders: [Order]) -> Bool {
+  status_if_open(weekend, sentence, logbook, orders) is :open(seen)
+    and seen is not (:late | :missed | :left_early | :no_release)
 }
 
 // The sentence wouldn't be over by the end of the year 9999.
@@ -65,15 +78,22 @@ pub data NeverEnds {}
 // served.
 fn Status.is_counted_on(self) -> Bool { self is :open(:served | :in_custody | :scheduled) }
 
+table status_by_order(seen: Attendance, has_excuse: Bool) -> Status {
+  :late or :missed or :left_early or :scheduled | true => :excused
+  _ | _ => :open(seen)
+}
+
 fn status_of(
   weekend: Weekend,
   reporting: Reporting,
   logbook: Logbook,
+  rulings: Set<Ruling>,
   calendar: Calendar,
 ) -> Status {
   closures = calendar.closures(weekend)
   if not closures.is_empty() { return :postponed(closures) }
-  :open(judge(weekend, reporting, logbook.week(weekend), logbook.now))
+  seen = judge(weekend, reporting, logbook.week(weekend), logbook.now)
+  status_by_order(seen, rulings.has(:excuse(weekend)))
 }
 
 pub fn Ledger.tally(
@@ -95,12 +115,10 @@ pub fn Ledger.tally(
     Court.closures.calls.map(call => call.result != []) == result.blocks.map(is_postponed)
   }
 
-  // An open weekend is judged by its own week's entries alone.
   claim if succeeds {
     every block in result.blocks {
-      if block.status is :open(seen) {
-        seen == judge(block.weekend, sentence.reporting, logbook.week(block.weekend), logbook.now)
-      }
+      is_postponed(block)
+        or block.status == status_if_open(block.weekend, sentence, logbook, orders)
     }
   }
 
@@ -115,7 +133,7 @@ pub fn Ledger.tally(
   // And those that were open, and served or still ahead, were too few for what credit leaves.
   claim if fails {
     Court.closures.calls.count(call => {
-      call.result == [] and is_usable(call.args.weekend, sentence, logbook)
+      call.result == [] and is_usable(call.args.weekend, sentence, logbook, orders)
     }) * sentence.days_per_block
       < sentence.days - orders.sum(order => days_given(order, logbook.now.day))
   }
@@ -128,6 +146,7 @@ pub fn Ledger.tally(
     return Ledger { sentence, orders, today, days_by_credit, blocks, days_served }
   }
 
+  rulings = court_orders.rulings_in_force(orders, today)
   loop {
     invariant days_to_plan
       == sentence.days - days_by_credit - blocks.count(is_served_or_ahead) * sentence.days_per_block
@@ -137,10 +156,10 @@ pub fn Ledger.tally(
       == blocks.map(block => block.weekend)
     invariant Court.closures.calls.map(call => call.result != []) == blocks.map(is_postponed)
     invariant blocks.count(is_served_or_ahead) == Court.closures.calls.count(call => {
-      call.result == [] and is_usable(call.args.weekend, sentence, logbook)
+      call.result == [] and is_usable(call.args.weekend, sentence, logbook, orders)
     })
 
-    status = status_of(weekend, sentence.reporting, logbook, calendar)
+    status = status_of(weekend, sentence.reporting, logbook, rulings, calendar)
     if status.is_counted_on() { days_to_plan -= min(sentence.days_per_block, days_to_plan) }
 
     // The last block earns only what's left of the sentence.
@@ -197,7 +216,7 @@ pub fn Ledger.due_weekends(self) -> List<Weekend> {
     invariant is_first_open_from(min(at, @blocks.size - 1), next_open, @blocks)
     invariant every later in at..@blocks.size { is_first_open_from(later, due[later], @blocks) }
 
-    if @blocks[at].status is :open(_) { next_open = @blocks[at].weekend }
+    if @blocks[at].status is not :postponed(_) { next_open = @blocks[at].weekend }
     due[at] = next_open
   }
 
@@ -212,15 +231,24 @@ spec fn is_first_open_from(from: Int, weekend: Weekend, blocks: [Block]) -> Bool
   }
 }
 
-pub type Outcome = counted(Int) | not_yet_in_force
+pub type Outcome = counted(Int) | applied | no_effect | not_yet_in_force
+
+// Whether this weekend is in the table, with this status.
+fn Ledger.shows(self, weekend: Weekend, status: Status) -> Bool {
+  claim result == any block in @blocks { block.weekend == weekend and block.status == status }
+
+  @blocks.get((weekend.friday - @sentence.start.friday) / 7) is some(block)
+    and block.status == status
+}
 
 // Returns every order with what it did, earliest first.
 pub fn Ledger.outcomes(self) -> List<(Order, Outcome)> {
   var outcomes = List<(Order, Outcome)>(), uncounted = @days_by_credit
-  for order in in_listing_order(@orders) {
+  for order in court_orders.in_listing_order(@orders) {
     outcome: Outcome = match order.ruling {
       _ if not order.is_in_force(@today) => :not_yet_in_force
       :credit(days) => :counted(min(days, uncounted))
+      :excuse(weekend) => if @shows(weekend, :excused) { :applied } else { :no_effect }
     }
 
     if outcome is :counted(days) { uncounted -= days }

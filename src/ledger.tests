@@ -1,5 +1,5 @@
 import ./attendance { Entry }
-import ./helpers { at, check_in, credit, day, release, weekend }
+import ./helpers { at, check_in, credit, day, excuse, release, weekend }
 
 // Tallies a sentence of two days a block, with the grace time ending at 18:30.
 fn tallied(
@@ -121,4 +121,30 @@ test "a sentence that credit covers needs no open weekend" {
   closed = "closure 2027-01-01..9999-12-31"
   expect tallied(4, [], "2027-01-07 09:00", closed, orders: [credit("2027-01-04", 4)]).days_left()
     == 0
+}
+
+test "an excused block earns nothing, and a weekend is added in its place" {
+  orders = [excuse("2027-01-07", "2027-01-15")]
+  before = tallied(4, [], "2027-01-06 23:59", orders: orders)
+  expect before.last_weekend() == weekend("2027-01-15")
+
+  after = tallied(4, [], "2027-01-07 00:00", orders: orders)
+  expect after.blocks[1].status == :excused and after.last_weekend() == weekend("2027-01-22")
+
+  late = tallied(4, three_weekends("18:31"), "2027-01-25 09:00", orders: orders)
+  expect late.blocks[1].status == :excused and late.earnings() == [2, 0, 2]
+}
+
+test "a postponed block is due on the next open weekend, even an excused one" {
+  orders = [excuse("2027-01-04", "2027-01-08"), excuse("2027-01-04", "2027-01-15")]
+  ledger = tallied(2, [], "2027-01-07 09:00", "holiday 01-09", orders: orders)
+  expect ledger.due_weekends() == ["2027-01-15", "2027-01-15", "2027-01-22"].map(weekend)
+  expect ledger.outcomes().map(each => each.1) == [:no_effect, :applied]
+}
+
+test "an excuse of a Friday that isn't in the table has no effect" {
+  outside = excuse("2027-01-04", each("2027-01-01", "2027-01-22"))
+  orders = [excuse("2027-01-03", "2027-01-08"), outside]
+  ledger = tallied(2, [], "2027-01-07 09:00", orders: orders)
+  expect ledger.outcomes().map(each => each.1) == [:applied, :no_effect]
 }

@@ -44,6 +44,7 @@ fn block_table(tally: Ledger, logbook: Logbook) -> Text {
     status: Text = match block.status {
       :postponed(_) => "postponed to {day_text(due[at].friday)}"
       :open(seen) => attendance_text(seen)
+      :excused => "excused"
     }
 
     rows.push([day_text(block.weekend.friday), status, "{block.earned}", details(block, logbook)])
@@ -55,10 +56,13 @@ fn block_table(tally: Ledger, logbook: Logbook) -> Text {
 fn order_text(order: Order, outcome: Outcome) -> Text {
   ruling = match order.ruling {
     :credit(days) => "credit {days}"
+    :excuse(weekend) => "excuse {day_text(weekend.friday)}"
   }
 
   effect: Text = match outcome {
     :counted(days) => "counted {days}"
+    :applied => "applied"
+    :no_effect => "no effect"
     :not_yet_in_force => "not yet in force"
   }
 

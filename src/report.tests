@@ -1,6 +1,6 @@
 import ./attendance { Reporting, judge }
 import ./court { Calendar }
-import ./helpers { at, check_in, credit, release, weekend }
+import ./helpers { at, check_in, credit, excuse, release, weekend }
 import ./ledger { Sentence }
 import ./model { Instant, Logged }
 import ./weekends { Days, WallTime }
@@ -74,6 +74,47 @@ test "entries that are in no block are listed" {
     Not counted: in 2027-01-07 23:59 is before the first weekend
     Not counted: in 2027-01-15 00:00 is after the last weekend
     Not counted: out 2072-01-17 18:00 is after the time of this report
+
+    """
+}
+
+test "an excuse changes only a block that's scheduled or forfeited, and rows keep their details" {
+  entries = [
+    check_in("2027-01-08 18:00"),
+    release("2027-01-10 18:00"),
+    check_in("2027-01-15 18:31"),
+    check_in("2027-01-29 18:00"),
+    release("2027-01-30 07:00"),
+    check_in("2027-02-05 18:00"),
+    check_in("2027-02-12 18:00"),
+  ]
+  fridays = ["02-19", "02-12", "02-05", "01-29", "01-22", "01-15", "01-08"]
+  orders = fridays.map(friday => excuse("2027-02-13", "2027-{friday}")) + [credit("2027-02-13", 1)]
+  expect reported(6, entries, "2027-02-13 09:00", orders: orders) == """
+    dana, as of 2027-02-13 09:00
+    Sentence:      6 days, 2 for each block
+    Check-in:      Friday 18:00, with 30 minutes of grace
+    Days served:   3 (1 by credit)
+    Days left:     3
+    Last weekend:  2027-02-26 to 2027-02-28 (projected)
+
+    Friday      Status             Days  Details
+    2027-01-08  served                2  in Fri 18:00, out Sun 18:00
+    2027-01-15  excused               0  in Fri 18:31
+    2027-01-22  excused               0
+    2027-01-29  excused               0  in Fri 18:00, out Sat 07:00
+    2027-02-05  no release logged     0  in Fri 18:00
+    2027-02-12  in custody            0  in Fri 18:00
+    2027-02-19  excused               0
+    2027-02-26  scheduled             0
+    Order of 2027-02-13: credit 1, counted 1
+    Order of 2027-02-13: excuse 2027-01-08, no effect
+    Order of 2027-02-13: excuse 2027-01-15, applied
+    Order of 2027-02-13: excuse 2027-01-22, applied
+    Order of 2027-02-13: excuse 2027-01-29, applied
+    Order of 2027-02-13: excuse 2027-02-05, no effect
+    Order of 2027-02-13: excuse 2027-02-12, no effect
+    Order of 2027-02-13: excuse 2027-02-19, applied
 
     """
 }
