@@ -17,10 +17,15 @@ pub table Key   | word: Str       | takes: Str {
   grace_minutes | "grace-minutes" | "a whole number of minutes, from 0 to 1440"
   check_in      | "in"            | "a date and a time, as in 2027-01-08 18:00"
   release       | "out"           | "a date and a time, as in 2027-01-10 18:00"
-  order         | "order"         | "a date, and then credit DAYS or excuse FRIDAY"
+  order         | "order"         | "a date, and then credit DAYS, excuse FRIDAY or restore FRIDAY"
 }
 
-pub type Mistake = unknown_word | bad_value(Key) | repeated(Key) | repeated_order(Subject)
+pub type Mistake =
+  | unknown_word
+  | bad_value(Key)
+  | repeated(Key)
+  | repeated_order(Subject)
+  | early_restore
 
 pub type InvalidCase = at_line(Int, Mistake) | missing(Key)
 
@@ -33,6 +38,7 @@ pub fn InvalidCase.message(self) -> Text {
       order = if kind is :credit { "a credit dated" } else { "an order to {kind.name}" }
       "line {number}: there's already {order} {weekends.day_text(day)}"
     }
+    :at_line(number, :early_restore) => "line {number}: a restore has to be dated after its Sunday"
     :at_line(number, :unknown_word) => {
       "line {number}: expected one of {Key.all.map(key => key.word).join(", ")}"
     }
@@ -66,6 +72,7 @@ fn parse_ruling(word: Str, value: Str) -> Ruling? {
   match try court_orders.Kind.from_name(word) {
     :credit => :credit(try parse_days(value))
     :excuse => :excuse(try parse_weekend(value))
+    :restore => :restore(try parse_weekend(value))
   }
 }
 
@@ -75,6 +82,7 @@ fn parse_order(text: Str) -> Order {
   [date_text, word, value, ..] = words else fail malformed
   date = weekends.parse_day(date_text) else fail malformed
   ruling = parse_ruling(word, value) else fail malformed
+  if not ruling.may_be_dated(date) { fail Mistake.early_restore }
   Order { date, ruling, reason: words[3..].join(" ") }
 }
 

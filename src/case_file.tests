@@ -45,6 +45,7 @@ test "any case reads back as it's written" (drawn: Case) {
     ruling = match order.ruling {
       :credit(days) => "credit {days}"
       :excuse(named) => "excuse {weekends.day_text(named.friday)}"
+      :restore(named) => "restore {weekends.day_text(named.friday)}"
     }
 
     text.add("order {weekends.day_text(order.date)} {ruling} {order.reason}\n")
@@ -102,6 +103,8 @@ test "a malformed order is refused" {
     "2027-01-04 excuse 2027-01-07",
     "2027-01-04 excuse 2027-01-09",
     "2027-01-04 excuse 2027-01-08..2027-01-15",
+    "2027-01-19 restore",
+    "2027-01-19 restore 2027-01-10",
     "2027-01-04 pardon 3",
     "2027-01-04 09:00 credit 3",
     "2027-02-30 credit 3",
@@ -127,6 +130,19 @@ test "a second excuse of the same Friday is refused, whatever its date" {
   expect refusal("{first}order {each("2027-01-08", "2027-03-01")} excuse 2027-01-08")
     == "line 7: there's already an order to excuse 2027-01-08"
   expect refusal("{first}order 2027-01-08 excuse 2027-01-15\norder 2027-01-08 credit 1") is none
+}
+
+test "a second restore of the same Friday is refused, but an excuse of it isn't" {
+  first = "order 2027-01-19 restore 2027-01-08\n"
+  expect refusal("{first}order {each("2027-01-19", "2027-03-01")} restore 2027-01-08")
+    == "line 7: there's already an order to restore 2027-01-08"
+  expect refusal("{first}order 2027-01-19 excuse 2027-01-08") is none
+}
+
+test "a restore has to be dated after its Sunday" {
+  expect refusal("order {each("2027-01-04", "2027-01-08", "2027-01-10")} restore 2027-01-08")
+    == "line 6: a restore has to be dated after its Sunday"
+  expect refusal("order 2027-01-11 restore 2027-01-08") is none
 }
 
 expect parse("{terms}arrived 2027-01-08 18:00") fails InvalidCase.at_line(6, :unknown_word)

@@ -2,22 +2,29 @@
 import time { DayNumber }
 import ./weekends { Days, Weekend }
 
-pub type Ruling = credit(Days) | excuse(Weekend)
+pub type Ruling = credit(Days) | excuse(Weekend) | restore(Weekend)
 
-pub data Order { date: DayNumber, ruling: Ruling, reason: Text }
+pub data Order { date: DayNumber, ruling: Ruling, reason: Text } where ruling.may_be_dated(date)
+
+// A block can't be given back until its weekend is over.
+pub fn Ruling.may_be_dated(self, date: DayNumber) -> Bool {
+  if self is :restore(weekend) { date > weekend.sunday() } else { true }
+}
 
 pub fn Order.is_in_force(self, today: DayNumber) -> Bool { @date <= today }
 
 // Orders of one date are listed in this order.
-pub type Kind = credit | excuse
+pub type Kind = credit | excuse | restore
 
-// What a case may have only one order for: a credit's date, or the Friday that's excused.
+// What a case may have only one order for: a credit's date, or the Friday that's excused or
+// restored.
 pub data Subject { kind: Kind, day: DayNumber }
 
 pub fn Order.subject(self) -> Subject {
   match @ruling {
     :credit(_) => Subject { kind: :credit, day: @date }
     :excuse(weekend) => Subject { kind: :excuse, day: weekend.friday }
+    :restore(weekend) => Subject { kind: :restore, day: weekend.friday }
   }
 }
 

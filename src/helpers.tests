@@ -24,6 +24,10 @@ pub fn excuse(date: Str, friday: Str) -> Order {
   Order { date: day(date), ruling: :excuse(weekend(friday)), reason: "" }
 }
 
+pub fn restore(date: Str, friday: Str) -> Order {
+  Order { date: day(date), ruling: :restore(weekend(friday)), reason: "" }
+}
+
 // All that Unicode counts as the end of a line.
 pub const line_ends: List<Text> = [
   "\n",

@@ -7,7 +7,7 @@ import ./weekends { Days, Weekend }
 
 pub data Sentence { days: Days, days_per_block: Days, start: Weekend, reporting: Reporting }
 
-pub type Status = postponed(List<Closure>) | open(Attendance) | excused
+pub type Status = postponed(List<Closure>) | open(Attendance) | excused | restored
 
 pub data Block { weekend: Weekend, status: Status, earned: Int }
 
@@ -24,33 +24,36 @@ pub type Ledger {
   claim 0 <= @days_served <= @sentence.days
   claim @days_served == @days_by_credit + @blocks.sum(block => block.earned)
   claim 0 <= @days_by_credit == min(@sentence.days, @orders.sum(order => days_given(order, @today)))
-  // Each served block keeps its days, whatever became of the others.
+  // Each served or restored block keeps its days, whatever became of the others.
   claim @days_served
-    == min(@sentence.days, @days_by_credit + @blocks.count(is_served) * @sentence.days_per_block)
+    == min(@sentence.days, @days_by_credit + @blocks.count(is_earning) * @sentence.days_per_block)
   claim every block in @blocks {
-    (block.earned > 0) == is_served(block) and 0 <= block.earned <= @sentence.days_per_block
+    (block.earned > 0) == is_earning(block) and 0 <= block.earned <= @sentence.days_per_block
   }
   // Only the sentence's last block can earn less than a whole one.
   claim every at in 0..@blocks.size - 1 {
-    if is_served(@blocks[at]) { @blocks[at].earned == @sentence.days_per_block }
+    if is_earning(@blocks[at]) { @blocks[at].earned == @sentence.days_per_block }
   }
   // No weekend is skipped, and the last is an open one that's needed to finish the sentence.
   claim every at in 0..@blocks.size {
     @blocks[at].weekend.friday == @sentence.start.friday + 7 * at
   }
   claim (@blocks.size == 0) == (@days_by_credit == @sentence.days)
-  claim @blocks.size == 0 or is_served_or_ahead(@blocks[@blocks.size - 1])
-  claim @days_by_credit + @blocks.count(is_served_or_ahead) * @sentence.days_per_block
+  claim @blocks.size == 0 or is_earning_or_ahead(@blocks[@blocks.size - 1])
+  claim @days_by_credit + @blocks.count(is_earning_or_ahead) * @sentence.days_per_block
     >= @sentence.days
-  claim @days_by_credit + (@blocks.count(is_served_or_ahead) - 1) * @sentence.days_per_block
+  claim @days_by_credit + (@blocks.count(is_earning_or_ahead) - 1) * @sentence.days_per_block
     < @sentence.days
 
 spec fn is_postponed(block: Block) -> Bool { block.status is :postponed(_) }
 
-spec fn is_served(block: Block) -> Bool { block.status == :open(:served) }
+spec fn is_earning(block: Block) -> Bool { block.status is :open(:served) | :restored }
 
-spec fn is_served_or_ahead(block: Block) -> Bool {
-  block.status is :open(seen) and seen is not (:late | :missed | :left_early | :no_release)
+spec fn is_earning_or_ahead(block: Block) -> Bool { is_usable(block.status) }
+
+spec fn is_usable(status: Status) -> Bool {
+  status is :restored
+    or (status is :open(seen) and seen is not (:late | :missed | :left_early | :no_release))
 }
 
 // An open weekend is judged by its own week's entries, and the orders in force that name it.
@@ -62,13 +65,10 @@ spec fn status_if_open(
 ) -> Status {
   seen = judge(weekend, sentence.reporting, logbook.week(weekend), logbook.now)
   has_excuse = is_ordered(:excuse(weekend), orders, logbook.now.day)
+  has_restore = is_ordered(:restore(weekend), orders, logbook.now.day)
+  if has_restore and seen is not (:served | :in_custody | :scheduled) { return :restored }
   if has_excuse and seen is not (:served | :in_custody | :no_release) { return :excused }
   :open(seen)
-}
-
-spec fn is_usable(weekend: Weekend, sentence: Sentence, logbook: Logbook, orders: [Order]) -> Bool {
-  status_if_open(weekend, sentence, logbook, orders) is :open(seen)
-    and seen is not (:late | :missed | :left_early | :no_release)
 }
 
 // The sentence wouldn't be over by the end of the year 9999.
@@ -76,11 +76,14 @@ pub data NeverEnds {}
 
 // Whether the projection counts on this block. It supposes that each one still ahead will be
 // served.
-fn Status.is_counted_on(self) -> Bool { self is :open(:served | :in_custody | :scheduled) }
+fn Status.is_counted_on(self) -> Bool {
+  self is :open(:served | :in_custody | :scheduled) | :restored
+}
 
-table status_by_order(seen: Attendance, has_excuse: Bool) -> Status {
-  :late or :missed or :left_early or :scheduled | true => :excused
-  _ | _ => :open(seen)
+table status_by_order(seen: Attendance, has_restore: Bool, has_excuse: Bool) -> Status {
+  :late or :missed or :left_early or :no_release | true | _ => :restored
+  :late or :missed or :left_early or :scheduled | _ | true => :excused
+  _ | _ | _ => :open(seen)
 }
 
 fn status_of(
@@ -93,7 +96,7 @@ fn status_of(
   closures = calendar.closures(weekend)
   if not closures.is_empty() { return :postponed(closures) }
   seen = judge(weekend, reporting, logbook.week(weekend), logbook.now)
-  status_by_order(seen, rulings.has(:excuse(weekend)))
+  status_by_order(seen, rulings.has(:restore(weekend)), rulings.has(:excuse(weekend)))
 }
 
 pub fn Ledger.tally(
@@ -130,10 +133,11 @@ pub fn Ledger.tally(
       }
   }
 
-  // And those that were open, and served or still ahead, were too few for what credit leaves.
+  // And those that were open, and served, restored or still ahead, were too few for what credit
+  // leaves.
   claim if fails {
     Court.closures.calls.count(call => {
-      call.result == [] and is_usable(call.args.weekend, sentence, logbook, orders)
+      call.result == [] and is_usable(status_if_open(call.args.weekend, sentence, logbook, orders))
     }) * sentence.days_per_block
       < sentence.days - orders.sum(order => days_given(order, logbook.now.day))
   }
@@ -149,14 +153,16 @@ pub fn Ledger.tally(
   rulings = court_orders.rulings_in_force(orders, today)
   loop {
     invariant days_to_plan
-      == sentence.days - days_by_credit - blocks.count(is_served_or_ahead) * sentence.days_per_block
-    invariant days_served == days_by_credit + blocks.count(is_served) * sentence.days_per_block
+      == sentence.days
+        - days_by_credit
+        - blocks.count(is_earning_or_ahead) * sentence.days_per_block
+    invariant days_served == days_by_credit + blocks.count(is_earning) * sentence.days_per_block
     invariant 0 < days_to_plan <= sentence.days - days_served
     invariant Court.closures.calls.map(call => call.args.weekend)
       == blocks.map(block => block.weekend)
     invariant Court.closures.calls.map(call => call.result != []) == blocks.map(is_postponed)
-    invariant blocks.count(is_served_or_ahead) == Court.closures.calls.count(call => {
-      call.result == [] and is_usable(call.args.weekend, sentence, logbook, orders)
+    invariant blocks.count(is_earning_or_ahead) == Court.closures.calls.count(call => {
+      call.result == [] and is_usable(status_if_open(call.args.weekend, sentence, logbook, orders))
     })
 
     status = status_of(weekend, sentence.reporting, logbook, rulings, calendar)
@@ -164,7 +170,7 @@ pub fn Ledger.tally(
 
     // The last block earns only what's left of the sentence.
     earnable = min(sentence.days_per_block, sentence.days - days_served)
-    earned = if status is :open(:served) { earnable } else { 0 }
+    earned = if status is :open(:served) | :restored { earnable } else { 0 }
     days_served += earned
     blocks.push(Block { weekend, status, earned })
 
@@ -181,7 +187,7 @@ pub fn Ledger.days_left(self) -> Int {
 
   // Nobody is called back once they're done, or has days left and no weekend to serve them on.
   claim (result == 0) == every block in @blocks {
-    if is_served_or_ahead(block) { is_served(block) }
+    if is_earning_or_ahead(block) { is_earning(block) }
   }
 
   @sentence.days - @days_served
@@ -192,7 +198,8 @@ pub fn Ledger.last_weekend(self) -> Weekend? {
   claim (result is none) == (@days_by_credit == @sentence.days)
   claim if result is some(last) {
     every block in @blocks {
-      block.weekend.friday <= last.friday and if block.weekend == last { block.status is :open(_) }
+      block.weekend.friday <= last.friday
+        and if block.weekend == last { block.status is :open(_) | :restored }
     }
   }
 
@@ -249,6 +256,7 @@ pub fn Ledger.outcomes(self) -> List<(Order, Outcome)> {
       _ if not order.is_in_force(@today) => :not_yet_in_force
       :credit(days) => :counted(min(days, uncounted))
       :excuse(weekend) => if @shows(weekend, :excused) { :applied } else { :no_effect }
+      :restore(weekend) => if @shows(weekend, :restored) { :applied } else { :no_effect }
     }
 
     if outcome is :counted(days) { uncounted -= days }

@@ -1,5 +1,5 @@
 import ./attendance { Entry }
-import ./helpers { at, check_in, credit, day, excuse, release, weekend }
+import ./helpers { at, check_in, credit, day, excuse, release, restore, weekend }
 
 // Tallies a sentence of two days a block, with the grace time ending at 18:30.
 fn tallied(
@@ -147,4 +147,36 @@ test "an excuse of a Friday that isn't in the table has no effect" {
   orders = [excuse("2027-01-03", "2027-01-08"), outside]
   ledger = tallied(2, [], "2027-01-07 09:00", orders: orders)
   expect ledger.outcomes().map(each => each.1) == [:applied, :no_effect]
+}
+
+test "a restore outranks an excuse, from its own date" {
+  orders = [restore("2027-01-26", "2027-01-15"), excuse("2027-01-18", "2027-01-15")]
+  before = tallied(5, three_weekends("18:31"), "2027-01-25 23:59", orders: orders)
+  expect before.earnings() == [2, 0, 2, 0]
+  expect before.outcomes().map(each => each.1) == [:applied, :not_yet_in_force]
+
+  after = tallied(5, three_weekends("18:31"), "2027-01-26 00:00", orders: orders)
+  expect after.earnings() == [2, 2, 1] and after.blocks[1].status == :restored
+  expect after.outcomes().map(each => each.1) == [:no_effect, :applied]
+}
+
+test "a restore gives back any forfeited block, or one with no release" {
+  friday = check_in("2027-01-08 18:00")
+  logs: List<List<Entry>> = [
+    [],
+    [check_in("2027-01-08 18:31")],
+    [friday, release("2027-01-09 07:00")],
+    [friday],
+  ]
+  ledger = tallied(1, each(logs), "2027-01-11 00:00", orders: [restore("2027-01-11", "2027-01-08")])
+  expect ledger.blocks == [Block { weekend: weekend("2027-01-08"), status: :restored, earned: 1 }]
+  expect ledger.days_left() == 0
+}
+
+test "a restore has no effect on a weekend that's served, closed or not in the table" {
+  orders =
+    ["01-01", "01-08", "01-15", "01-29"].map(friday => restore("2027-02-01", "2027-{friday}"))
+  ledger = tallied(4, three_weekends("18:31"), "2027-02-01 09:00", "holiday 01-17", orders: orders)
+  expect ledger.earnings() == [2, 0, 2]
+  expect ledger.outcomes().all(each => each.1 is :no_effect)
 }

@@ -45,6 +45,7 @@ fn block_table(tally: Ledger, logbook: Logbook) -> Text {
       :postponed(_) => "postponed to {day_text(due[at].friday)}"
       :open(seen) => attendance_text(seen)
       :excused => "excused"
+      :restored => "restored"
     }
 
     rows.push([day_text(block.weekend.friday), status, "{block.earned}", details(block, logbook)])
@@ -57,6 +58,7 @@ fn order_text(order: Order, outcome: Outcome) -> Text {
   ruling = match order.ruling {
     :credit(days) => "credit {days}"
     :excuse(weekend) => "excuse {day_text(weekend.friday)}"
+    :restore(weekend) => "restore {day_text(weekend.friday)}"
   }
 
   effect: Text = match outcome {
