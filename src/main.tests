@@ -2,7 +2,7 @@
 import time { Date }
 import server/scenarios { CommandResult, run_command, start_command, write_file }
 import ./helpers { line_ends, on_one_line }
-import ./model { Instant, World }
+import ./model { Decree, Instant, World, without_repeats }
 
 const ann = """
   sentence-days 2
@@ -360,10 +360,10 @@ test "a bad order refuses its own case, and names the line" with scenarios {
 
 // Runs the command on a world, and returns its report with single spaces between the words.
 // `line_end` is what follows each line of both files.
-fn reported(world: World, now: Int, line_end: Str = "\n") -> List<Text> {
+fn reported(world: World, now: Int, line_end: Str = "\n", orders: [Decree] = []) -> List<Text> {
   write_file("court", world.calendar_file().replace("\n", line_end))
   as_of = world.time(now).replace(" ", "T")
-  input = world.case_file().replace("\n", line_end)
+  input = world.case_file(orders).replace("\n", line_end)
   result = run_command("--calendar court --as-of {as_of} -", input)
   expect result.exit_code == 0 and result.stderr == ""
   result.stdout.lines().map(line => line.words().list().join(" "))
@@ -402,5 +402,64 @@ test "the projected finish is never on a closed weekend" (
     finish = reported(world, world.minute(week, instant))[5].words().get(2)
     friday = Date.parse(finish else "") else panic("the report has no last weekend")
     expect world.closures((friday.day_number() - world.date(0).day_number()) / 7) == []
+  })
+}
+
+// The first minute of each order's date and the one before it, and a time after all that's logged.
+fn turning_points(world: World, orders: [Decree]) -> List<Int> {
+  starts = orders.map(order => order.day() * 24 * 60)
+  Set.of(
+    starts.flat_map(start => [start - 1, start]) + [world.minute(world.weeks.size, :friday_start)]
+  ).keys()
+}
+
+type Decrees = List<Decree> where it.size <= 12
+
+test "a report with orders matches the model" (
+  world: World,
+  drawn: Decrees,
+  week: WeekNumber,
+  instant: Instant,
+) with scenarios {
+  orders = without_repeats(drawn)
+  with_tool(() => {
+    for now in turning_points(world, orders) + [world.minute(week, instant)] {
+      expect reported(world, now, orders: orders) == world.report(now, orders)
+    }
+  })
+}
+
+fn days_served(lines: [Text]) -> Int {
+  lines[3].words().get(2)?.to_int() else panic("the report has no days served")
+}
+
+test "adding an order never lowers days served" (
+  world: World,
+  drawn: Decrees,
+  week: WeekNumber,
+  instant: Instant,
+) with scenarios {
+  orders = without_repeats(drawn)
+  now = world.minute(week, instant)
+  with_tool(() => {
+    served = List.filled_by(
+      orders.size + 1,
+      size => days_served(reported(world, now, orders: orders[..size])),
+    )
+    expect served.is_sorted() and served.all(days => days <= world.days)
+  })
+}
+
+test "before its date, an order only adds its own line" (world: World, drawn: Decrees)
+    with scenarios {
+  orders = without_repeats(drawn)
+  with_tool(() => {
+    for order in orders {
+      eve = order.day() * 24 * 60 - 1
+      var lines = reported(world, eve, orders: orders)
+      lines.retain(line => not line.contains("not yet in force"))
+      expect lines
+        == reported(world, eve, orders: orders.filter(other => other.day() < order.day()))
+    }
   })
 }

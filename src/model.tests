@@ -1,4 +1,4 @@
-// A slow, plain model of the whole command, written from SPEC.md and NOTES.md. It shares no code
+// A slow, plain model of the whole command, written from the spec and the notes. It shares no code
 // with the program, and counts time in minutes from the start of the first weekend.
 import time { Date }
 
@@ -79,6 +79,33 @@ pub data World {
 
 pub data Logged { is_check_in: Bool, minute: Int }
 
+type NearWeek = Int where -1 <= it <= 5
+type Delay = Int where -8 <= it <= 8
+type Grant = credit(Few) | excuse | restore
+
+// An order that's dated near one of the first weekends, and names it unless it's a credit.
+pub data Decree { grant: Grant, week: NearWeek, delay: Delay, has_reason: Bool }
+
+// Its date, counted from the first Friday. A restore is never dated before the Monday.
+pub fn Decree.day(self) -> Int {
+  7 * @week + if @grant is :restore { 3 + @delay.abs() } else { @delay }
+}
+
+fn Decree.repeats(self, other: Decree) -> Bool {
+  if @grant is :credit(_) { return other.grant is :credit(_) and @day() == other.day() }
+  @grant == other.grant and @week == other.week
+}
+
+// Leaves out the orders for which a case would be refused.
+pub fn without_repeats(drawn: [Decree]) -> List<Decree> {
+  var kept = List<Decree>()
+  for order in drawn {
+    if not kept.any(other => order.repeats(other)) { kept.push(order) }
+  }
+
+  kept
+}
+
 // A line of the calendar, with its first day counted from the first Friday.
 data Closed { kind: Text, first: Int, span: Span, reason: Text }
 
@@ -145,9 +172,22 @@ pub fn World.calendar_file(self) -> Text {
     .join("")
 }
 
-pub fn World.case_file(self) -> Text {
+fn World.ruling(self, order: Decree) -> Text {
+  match order.grant {
+    :credit(days) => "credit {days}"
+    :excuse => "excuse {@date(7 * order.week)}"
+    :restore => "restore {@date(7 * order.week)}"
+  }
+}
+
+pub fn World.case_file(self, orders: [Decree]) -> Text {
   var text = "sentence-days {@days}\nblock-days {@days_per_block}\nstart {@date(0)}\n"
   text.add("report-time {clock(@report_time)}\ngrace-minutes {@grace}\n")
+  for order in orders {
+    reason = if order.has_reason { " See {@date(order.week)}" } else { "" }
+    text.add("order {@date(order.day())} {@ruling(order)}{reason}\n")
+  }
+
   for entry in @log() { text.add("{entry.word()} {@time(entry.minute)}\n") }
   text
 }
@@ -198,9 +238,54 @@ pub fn status(log: [Logged], deadline: Int, now: Int) -> Text {
   if was_late { "forfeited, late" } else { "forfeited, no check-in" }
 }
 
+// Says what the orders in force make of an open weekend's status.
+fn overruled(plain: Str, week: Int, in_force: [Decree]) -> Text {
+  grants = in_force.filter(order => order.week == week).map(order => order.grant)
+  is_forfeited = plain.starts_with("forfeited")
+  if grants.has(:restore) and (is_forfeited or plain == "no release logged") { return "restored" }
+  if grants.has(:excuse) and (is_forfeited or plain == "scheduled") { return "excused" }
+  plain
+}
+
+// Lists the orders, given the days that credit covers and each row's status.
+fn World.order_lines(
+  self,
+  orders: [Decree],
+  now: Int,
+  by_credit: Int,
+  statuses: [Text],
+) -> List<Text> {
+  // The words credit, excuse and restore happen to be in alphabetical order.
+  listed = orders.sorted_by(order => "{@date(order.day())} {@ruling(order)}")
+  var lines = List<Text>(), unclaimed = by_credit
+  for order in listed {
+    status_shown = statuses.get(order.week) else ""
+    var effect: Text = "no effect"
+    if order.day() * day_minutes > now {
+      effect = "not yet in force"
+    } else if order.grant is :credit(days) {
+      effect = "counted {min(days, unclaimed)}"
+      unclaimed = max(unclaimed - days, 0)
+    } else if status_shown == if order.grant is :excuse { "excused" } else { "restored" } {
+      effect = "applied"
+    }
+
+    reason = if order.has_reason { " (See {@date(order.week)})" } else { "" }
+    lines.push("Order of {@date(order.day())}: {@ruling(order)}, {effect}{reason}")
+  }
+
+  lines
+}
+
 // Works the report out, one day of the sentence at a time, with single spaces between its words.
-pub fn World.report(self, now: Int) -> List<Text> {
-  var rows = List<Text>(), served = 0, planned = 0, week = 0
+pub fn World.report(self, now: Int, orders: [Decree] = []) -> List<Text> {
+  in_force = orders.filter(order => order.day() * day_minutes <= now)
+  by_credit = min(@days, in_force.sum(order => if order.grant is :credit(days) { days } else { 0 }))
+  var rows = List<Text>()
+  var statuses = List<Text>()
+  var served = by_credit
+  var planned = by_credit
+  var week = 0
   while planned < @days {
     friday = week * week_minutes
     log = @log()
@@ -210,15 +295,15 @@ pub fn World.report(self, now: Int) -> List<Text> {
     var reopening = week
     while not @closures(reopening).is_empty() { reopening += 1 }
     outcome = if reopening == week {
-      status(log, @deadline(), now - friday)
+      overruled(status(log, @deadline(), now - friday), week, in_force)
     } else {
       "postponed to {@date(7 * reopening)}"
     }
 
     before = served
     for _ in 0..@days_per_block {
-      if outcome == "served" and served < @days { served += 1 }
-      if outcome is "served" | "in custody" | "scheduled" { planned += 1 }
+      if outcome is "served" | "restored" and served < @days { served += 1 }
+      if outcome is "served" | "restored" | "in custody" | "scheduled" { planned += 1 }
     }
 
     details = @closures(week) + log.sorted_by(entry => entry.minute).map(entry => {
@@ -229,14 +314,19 @@ pub fn World.report(self, now: Int) -> List<Text> {
     })
 
     rows.push("{@date(7 * week)} {outcome} {served - before} {details.join(", ")}".trim_end())
+    statuses.push(outcome)
     week += 1
   }
 
+  if week > 0 { rows.insert(0, "Friday Status Days Details") }
+  rows += @order_lines(orders, now, by_credit, statuses)
   for entry in @log() {
     why = if entry.minute > now {
       "after the time of this report"
     } else if entry.minute < 0 {
       "before the first weekend"
+    } else if by_credit == @days {
+      "not needed"
     } else if entry.minute >= week * week_minutes {
       "after the last weekend"
     } else {
@@ -247,15 +337,16 @@ pub fn World.report(self, now: Int) -> List<Text> {
   }
 
   outlook = if served == @days { "complete" } else { "projected" }
+  credited = if by_credit > 0 { " ({by_credit} by credit)" } else { "" }
+  last = if week > 0 { "{@date(7 * week - 7)} to {@date(7 * week - 5)}" } else { "none" }
   head: List<Text> = [
     "standard input, as of {@time(now)}",
     "Sentence: {@days.with_noun("day", "days")}, {@days_per_block} for each block",
     "Check-in: Friday {clock(@report_time)}, with {@grace.with_noun("minute", "minutes")} of grace",
-    "Days served: {served}",
+    "Days served: {served}{credited}",
     "Days left: {@days - served}",
-    "Last weekend: {@date(7 * week - 7)} to {@date(7 * week - 5)} ({outlook})",
+    "Last weekend: {last} ({outlook})",
     "",
-    "Friday Status Days Details",
   ]
   head + rows
 }
