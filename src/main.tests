@@ -429,6 +429,38 @@ test "a report with orders matches the model" (
   })
 }
 
+// Random orders seldom meet on one weekend or one date, so this tries them all on the first two.
+test "every set of orders on two weekends matches the model" with scenarios {
+  kinds = model.weeks_of_each_kind()
+  world = World {
+    days: 5,
+    days_per_block: 2,
+    start: :new_year,
+    report_time: 18 * 60,
+    grace: 30,
+    weeks: [each(kinds), each(kinds)],
+  }
+
+  // The excuses share a date, and so do the rest. The file has them out of order.
+  possible = [
+    Decree { grant: :restore, week: 1, delay: 0, has_reason: false },
+    Decree { grant: :restore, week: 0, delay: 7, has_reason: false },
+    Decree { grant: :excuse, week: 1, delay: -7, has_reason: false },
+    Decree { grant: :excuse, week: 0, delay: 0, has_reason: true },
+    Decree { grant: :credit(3), week: 1, delay: 3, has_reason: false },
+  ]
+  var sets: List<List<Decree>> = [[]]
+  for order in possible { sets += sets.map(orders => orders + [order]) }
+
+  with_tool(() => {
+    for orders in sets {
+      for now in [world.minute(0, :deadline), world.minute(1, :monday_start)] {
+        expect reported(world, now, orders: orders) == world.report(now, orders)
+      }
+    }
+  })
+}
+
 fn days_served(lines: [Text]) -> Int {
   lines[3].words().get(2)?.to_int() else panic("the report has no days served")
 }

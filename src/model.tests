@@ -11,11 +11,11 @@ type ClockMinute = Int where 0 <= it < day_minutes
 type Grace = Int where 0 <= it <= day_minutes
 
 // First weekends, each shortly before a date that's easy to get wrong.
-table Start   | friday: Str {
-  new_year    | "2027-12-24"
-  leap_day    | "2032-02-20"
-  no_leap_day | "2100-02-19"
-  epoch       | "1969-12-26"
+pub table Start | friday: Str {
+  new_year      | "2027-12-24"
+  leap_day      | "2032-02-20"
+  no_leap_day   | "2100-02-19"
+  epoch         | "1969-12-26"
 }
 
 // The times in a week at which some rule turns.
@@ -45,7 +45,7 @@ pub fn Instant.minute(self, deadline: Int) -> Int {
 }
 
 // Random entries seldom make a served weekend, so the usual visits are drawn by name.
-type Visit = on_time | held_over | late | left_early | absent | odd(List<(Bool, Instant)>)
+pub type Visit = on_time | held_over | late | left_early | absent | odd(List<(Bool, Instant)>)
 
 // Each entry has whether it's a check-in, and its time.
 fn Visit.entries(self) -> List<(Bool, Instant)> {
@@ -59,9 +59,9 @@ fn Visit.entries(self) -> List<(Bool, Instant)> {
   }
 }
 
-type Span = one_day | more_days(Few) | yearly
-data Shutdown { is_holiday: Bool, first: DayOfWeek, span: Span }
-data Week { visit: Visit, shutdowns: (Shutdown?, Shutdown?) }
+pub type Span = one_day | more_days(Few) | yearly
+pub data Shutdown { is_holiday: Bool, first: DayOfWeek, span: Span }
+pub data Week { visit: Visit, shutdowns: (Shutdown?, Shutdown?) }
 
 // In many more weeks, yearly holidays could close every weekend, and the sentence would be refused.
 type Weeks = List<Week> where it.size <= 26
@@ -81,7 +81,7 @@ pub data Logged { is_check_in: Bool, minute: Int }
 
 type NearWeek = Int where -1 <= it <= 5
 type Delay = Int where -8 <= it <= 8
-type Grant = credit(Few) | excuse | restore
+pub type Grant = credit(Few) | excuse | restore
 
 // An order that's dated near one of the first weekends, and names it unless it's a credit.
 pub data Decree { grant: Grant, week: NearWeek, delay: Delay, has_reason: Bool }
@@ -104,6 +104,14 @@ pub fn without_repeats(drawn: [Decree]) -> List<Decree> {
   }
 
   kept
+}
+
+// Every way that a weekend can go: each status that a past one can have, or closed.
+pub fn weeks_of_each_kind() -> List<Week> {
+  visits: List<Visit> = [:on_time, :late, :left_early, :absent, :odd([(true, :deadline)])]
+  closure = Shutdown { is_holiday: false, first: 2, span: :one_day }
+  visits.map(visit => Week { visit, shutdowns: (none, none) })
+    + [Week { visit: :late, shutdowns: (closure, none) }]
 }
 
 // A line of the calendar, with its first day counted from the first Friday.
