@@ -1,6 +1,6 @@
 #!/bin/sh
-# Runs the built program, $PROGRAM, on the longest sentence that the dates allow, on a crowded
-# weekend, and on a session of many cases.
+# Runs the built program, $PROGRAM, on the longest sentence that the dates allow, with and without
+# orders, on a crowded weekend, and on a session of many cases.
 set -eu
 examples=$(dirname "$0")/../examples
 
@@ -21,6 +21,19 @@ with open("longest", "w") as case:
     for friday in fridays:
         print(f"in {date.fromordinal(friday)} 18:00\nout {date.fromordinal(friday + 2)} 18:00", file=case)
 
+# Here nobody comes, and every weekend has an order of each kind. The latest come first.
+with open("ordered", "w") as case:
+    print(f"sentence-days {days + len(fridays)}\nblock-days 2\nstart 0001-01-05", file=case)
+    print("report-time 18:00\ngrace-minutes 30", file=case)
+    for friday in reversed(fridays):
+        named, monday = date.fromordinal(friday), date.fromordinal(friday + 3)
+        for ruling in f"restore {named}", f"excuse {named}", "credit 1":
+            print("order", monday, ruling, file=case)
+
+with open("expected_ordered", "w") as expected:
+    print(f"Days served:   {days + len(fridays)} ({len(fridays)} by credit)", file=expected)
+    print("Days left:     0\nLast weekend:  9999-12-24 to 9999-12-26 (complete)", file=expected)
+
 with open("expected", "w") as expected:
     print(f"Days served:   {days}\nDays left:     0", file=expected)
     print("Last weekend:  9999-12-24 to 9999-12-26 (complete)", file=expected)
@@ -29,6 +42,11 @@ END
 "$PROGRAM" --calendar calendar --as-of 9999-12-31T00:00 longest > out
 sed -n 4,6p out | diff expected -
 [ "$(grep -c postponed out)" -eq "$(wc -l < calendar)" ]
+
+"$PROGRAM" --calendar calendar --as-of 9999-12-31T00:00 ordered > out
+sed -n 4,6p out | diff expected_ordered -
+[ "$(grep -c '^Order of' out)" -eq "$(grep -c '^order' ordered)" ]
+[ "$(grep -c ', applied$' out)" -eq "$(grep -c ' restored ' out)" ]
 
 # One more closed weekend is one too many.
 echo 'closure 9999-12-26' >> calendar
