@@ -157,6 +157,11 @@ pub fn Ledger.tally(
         - days_by_credit
         - blocks.count(is_earning_or_ahead) * sentence.days_per_block
     invariant days_served == days_by_credit + blocks.count(is_earning) * sentence.days_per_block
+    invariant weekend.friday == sentence.start.friday + 7 * blocks.size
+    invariant every at in 0..blocks.size { blocks[at].weekend.friday == sentence.start.friday + 7 * at }
+    invariant every block in blocks {
+      is_postponed(block) or block.status == status_if_open(block.weekend, sentence, logbook, orders)
+    }
     invariant 0 < days_to_plan <= sentence.days - days_served
     invariant Court.closures.calls.map(call => call.args.weekend)
       == blocks.map(block => block.weekend)
