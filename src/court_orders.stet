@@ -29,6 +29,9 @@ pub fn Order.subject(self) -> Subject {
 }
 
 pub fn in_listing_order(orders: [Order]) -> List<Order> {
+  claim is_permutation(result, orders)
+  claim every at in 1..result.size { result[at - 1].date <= result[at].date }
+
   orders.sorted_by(order => (order.date, Int(order.subject().kind), order.subject().day))
 }
 

@@ -158,10 +158,15 @@ pub fn Ledger.tally(
         - blocks.count(is_earning_or_ahead) * sentence.days_per_block
     invariant days_served == days_by_credit + blocks.count(is_earning) * sentence.days_per_block
     invariant weekend.friday == sentence.start.friday + 7 * blocks.size
-    invariant every at in 0..blocks.size { blocks[at].weekend.friday == sentence.start.friday + 7 * at }
-    invariant every block in blocks {
-      is_postponed(block) or block.status == status_if_open(block.weekend, sentence, logbook, orders)
+    invariant every at in 0..blocks.size {
+      blocks[at].weekend.friday == sentence.start.friday + 7 * at
     }
+
+    invariant every block in blocks {
+      is_postponed(block)
+        or block.status == status_if_open(block.weekend, sentence, logbook, orders)
+    }
+
     invariant 0 < days_to_plan <= sentence.days - days_served
     invariant Court.closures.calls.map(call => call.args.weekend)
       == blocks.map(block => block.weekend)
@@ -253,10 +258,61 @@ fn Ledger.shows(self, weekend: Weekend, status: Status) -> Bool {
     and block.status == status
 }
 
+spec fn days_counted(outcome: Outcome) -> Int {
+  if outcome is :counted(days) { days } else { 0 }
+}
+
+// What an order did, when those before it gave this many days of credit.
+spec fn is_outcome(outcome: Outcome, order: Order, given_before: Int, tally: Ledger) -> Bool {
+  if order.date > tally.today { return outcome is :not_yet_in_force }
+  if order.ruling is :credit(days) {
+    return outcome is :counted(counted)
+      and counted == min(days, max(tally.sentence.days - given_before, 0))
+  }
+
+  gave_status = any block in tally.blocks {
+    (order.ruling == :excuse(block.weekend) and block.status is :excused)
+      or (order.ruling == :restore(block.weekend) and block.status is :restored)
+  }
+
+  if gave_status { outcome is :applied } else { outcome is :no_effect }
+}
+
 // Returns every order with what it did, earliest first.
 pub fn Ledger.outcomes(self) -> List<(Order, Outcome)> {
+  claim is_permutation(result.map(each => each.0), @orders)
+  claim every at in 1..result.size { result[at - 1].0.date <= result[at].0.date }
+  claim every at in 0..result.size {
+    is_outcome(
+      result[at].1,
+      result[at].0,
+      result[..at].sum(each => days_given(each.0, @today)),
+      self,
+    )
+  }
+
+  // What's listed as counted is what went into the days served.
+  claim result.sum(each => days_counted(each.1)) == @days_by_credit
+
+  listed = court_orders.in_listing_order(@orders)
+  proof permutation_sum(listed, @orders, order => days_given(order, @today))
   var outcomes = List<(Order, Outcome)>(), uncounted = @days_by_credit
-  for order in court_orders.in_listing_order(@orders) {
+  for done, order in listed {
+    invariant outcomes.map(each => each.0) == listed[..done]
+    invariant outcomes.sum(each => days_given(each.0, @today))
+      == listed[..done].sum(each => days_given(each, @today))
+    invariant uncounted
+      == max(@days_by_credit - outcomes.sum(each => days_given(each.0, @today)), 0)
+    invariant outcomes.sum(each => days_counted(each.1)) + uncounted == @days_by_credit
+    invariant every at in 0..outcomes.size {
+      is_outcome(
+        outcomes[at].1,
+        outcomes[at].0,
+        outcomes[..at].sum(each => days_given(each.0, @today)),
+        self,
+      )
+    }
+
     outcome: Outcome = match order.ruling {
       _ if not order.is_in_force(@today) => :not_yet_in_force
       :credit(days) => :counted(min(days, uncounted))
