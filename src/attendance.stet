@@ -35,6 +35,9 @@ pub type Attendance =
 // The entries up to some time, by week. A week runs from Friday to Thursday, so that a release
 // that's put off until Monday stays with its weekend.
 pub type Logbook { by_friday: Map<Int, List<Entry>>, pub readonly now: WallTime }
+  claim every _, week in @by_friday {
+    every entry in week { not is_before(@now, entry.at) }
+  }
 
 pub fn Logbook.new(entries: [Entry], now: WallTime) -> Logbook {
   // A weekend is given all of its own week's entries so far, and none from any other week.

@@ -1,4 +1,6 @@
 // Lays a sentence out over the court's calendar, a weekend at a time, and counts the days served.
+part ledger_orders
+
 import time { DayNumber }
 import ./attendance { Attendance, Logbook, Reporting, judge }
 import ./court { Calendar, Closure, Court }
@@ -30,6 +32,8 @@ pub type Ledger {
   claim every block in @blocks {
     (block.earned > 0) == is_earning(block) and 0 <= block.earned <= @sentence.days_per_block
   }
+  // Whatever is ordered, no block earns before its Sunday, and none is still ahead after it.
+  claim every block in @blocks { fits_date(block, @today) }
   // Only the sentence's last block can earn less than a whole one.
   claim every at in 0..@blocks.size - 1 {
     if is_earning(@blocks[at]) { @blocks[at].earned == @sentence.days_per_block }
@@ -51,6 +55,15 @@ spec fn is_earning(block: Block) -> Bool { block.status is :open(:served) | :res
 
 spec fn is_earning_or_ahead(block: Block) -> Bool { is_usable(block.status) }
 
+spec fn fits_date(block: Block, today: Int) -> Bool {
+  sunday = block.weekend.friday + 2
+  if is_earning(block) {
+    today >= sunday
+  } else {
+    today <= sunday or not is_earning_or_ahead(block)
+  }
+}
+
 spec fn is_usable(status: Status) -> Bool {
   status is :restored
     or (status is :open(seen) and seen is not (:late | :missed | :left_early | :no_release))
@@ -69,6 +82,13 @@ spec fn status_if_open(
   if has_restore and seen is not (:served | :in_custody | :scheduled) { return :restored }
   if has_excuse and seen is not (:served | :in_custody | :no_release) { return :excused }
   :open(seen)
+}
+
+spec fn is_judged_by(tally: Ledger, logbook: Logbook) -> Bool {
+  tally.today == logbook.now.day and every block in tally.blocks {
+    is_postponed(block)
+      or block.status == status_if_open(block.weekend, tally.sentence, logbook, tally.orders)
+  }
 }
 
 // The sentence wouldn't be over by the end of the year 9999.
@@ -105,9 +125,7 @@ pub fn Ledger.tally(
   orders: [Order],
   calendar: Calendar,
 ) -> Ledger {
-  claim if succeeds {
-    result.sentence == sentence and result.orders == orders and result.today == logbook.now.day
-  }
+  claim if succeeds { result.sentence == sentence and result.orders == orders }
 
   // The calendar is asked about each block's weekend, and a block is postponed just if it's closed.
   claim if succeeds {
@@ -118,12 +136,7 @@ pub fn Ledger.tally(
     Court.closures.calls.map(call => call.result != []) == result.blocks.map(is_postponed)
   }
 
-  claim if succeeds {
-    every block in result.blocks {
-      is_postponed(block)
-        or block.status == status_if_open(block.weekend, sentence, logbook, orders)
-    }
-  }
+  claim if succeeds { is_judged_by(result, logbook) }
 
   // It gives up only after it has tried every weekend that there is.
   claim if fails {
@@ -167,6 +180,7 @@ pub fn Ledger.tally(
         or block.status == status_if_open(block.weekend, sentence, logbook, orders)
     }
 
+    invariant every block in blocks { fits_date(block, today) }
     invariant 0 < days_to_plan <= sentence.days - days_served
     invariant Court.closures.calls.map(call => call.args.weekend)
       == blocks.map(block => block.weekend)

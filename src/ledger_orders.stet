@@ -1,0 +1,125 @@
+// What adding an order can't do. Each rule compares the ledger before with the ledger after.
+part of ledger
+
+// Whether these are one person's ledgers, for the same log, time and calendar, and the second has
+// one more order, anywhere among the rest.
+spec fn is_order_added(before: Ledger, after: Ledger, added: Order, logbook: Logbook) -> Bool {
+  before.sentence == after.sentence
+    and is_permutation(after.orders, before.orders + [added])
+    and is_judged_by(before, logbook)
+    and is_judged_by(after, logbook)
+    and every at in 0..min(before.blocks.size, after.blocks.size) {
+      is_postponed(before.blocks[at]) == is_postponed(after.blocks[at])
+    }
+}
+
+// Adding an order never lowers anyone's days served.
+pub proof fn order_never_lowers_days_served(
+  before: Ledger,
+  after: Ledger,
+  added: Order,
+  logbook: Logbook,
+) {
+  require is_order_added(before, after, added, logbook)
+
+  claim after.days_served >= before.days_served
+
+  only_adds(before.orders, after.orders, added, logbook.now.day)
+  if after.days_served < after.sentence.days {
+    // The shorter table can't have dropped a block that earns, since it has one that's still ahead.
+    prove any block in after.blocks { is_earning_or_ahead(block) and not is_earning(block) } by {
+      if every block in after.blocks { is_earning_or_ahead(block) == is_earning(block) } {
+        count_same(after.blocks, is_earning_or_ahead, is_earning)
+      }
+    }
+
+    prove every at in 0..before.blocks.size {
+      if is_earning(before.blocks[at]) { at < after.blocks.size and is_earning(after.blocks[at]) }
+    }
+
+    count_within(before.blocks, after.blocks, is_earning)
+    prove before.blocks.count(is_earning) * after.sentence.days_per_block
+      <= after.blocks.count(is_earning) * after.sentence.days_per_block
+  }
+}
+
+// An order changes no figure or status in a report from before its date.
+pub proof fn order_changes_nothing_early(
+  before: Ledger,
+  after: Ledger,
+  added: Order,
+  logbook: Logbook,
+) {
+  require is_order_added(before, after, added, logbook), logbook.now.day < added.date
+
+  claim after.days_served == before.days_served and after.days_by_credit == before.days_by_credit
+  claim after.blocks.size == before.blocks.size
+  claim every at in 0..after.blocks.size { is_same_row(before.blocks[at], after.blocks[at]) }
+
+  only_adds(before.orders, after.orders, added, logbook.now.day)
+  shared = min(before.blocks.size, after.blocks.size)
+  prove after.days_by_credit == before.days_by_credit
+  prove every at in 0..shared {
+    before.blocks[at].weekend == after.blocks[at].weekend
+      and (is_postponed(before.blocks[at]) or before.blocks[at].status == after.blocks[at].status)
+  }
+
+  ends_no_later(before, after)
+  ends_no_later(after, before)
+  count_within(before.blocks, after.blocks, is_earning)
+  count_within(after.blocks, before.blocks, is_earning)
+  prove after.days_served == before.days_served
+  if shared > 0 {
+    prove every at in 0..shared - 1 { before.blocks[at].earned == after.blocks[at].earned }
+    prove before.blocks[..shared - 1].map(block => block.earned)
+      == after.blocks[..shared - 1].map(block => block.earned)
+    prove before.blocks[..shared - 1].sum(block => block.earned)
+      == after.blocks[..shared - 1].sum(block => block.earned)
+    prove before.blocks[shared - 1].earned == after.blocks[shared - 1].earned
+  }
+}
+
+spec fn is_same_row(a: Block, b: Block) -> Bool {
+  a.weekend == b.weekend
+    and a.earned == b.earned
+    and (a.status == b.status or (is_postponed(a) and is_postponed(b)))
+}
+
+proof fn only_adds(before: [Order], after: [Order], added: Order, today: Int) {
+  require is_permutation(after, before + [added])
+
+  claim after.sum(order => days_given(order, today))
+    == before.sum(order => days_given(order, today)) + days_given(added, today)
+  claim every ruling: Ruling {
+    is_ordered(ruling, after, today)
+      == (is_ordered(ruling, before, today) or (added.ruling == ruling and added.date <= today))
+  }
+
+  permutation_sum(after, before + [added], order => days_given(order, today))
+}
+
+proof fn ends_no_later(a: Ledger, b: Ledger) {
+  require a.sentence == b.sentence, a.days_by_credit == b.days_by_credit
+  require every at in 0..min(a.blocks.size, b.blocks.size) {
+    is_earning_or_ahead(a.blocks[at]) == is_earning_or_ahead(b.blocks[at])
+  }
+
+  claim a.blocks.size <= b.blocks.size
+
+  if a.blocks.size > b.blocks.size {
+    count_within(b.blocks, a.blocks[..a.blocks.size - 1], is_earning_or_ahead)
+    prove b.blocks.count(is_earning_or_ahead) <= a.blocks.count(is_earning_or_ahead) - 1
+  }
+}
+
+proof fn count_within(a: [Block], b: [Block], is_counted: fn(Block) -> Bool) {
+  require every at in 0..a.size {
+    if is_counted(a[at]) { at < b.size and is_counted(b[at]) }
+  }
+
+  claim a.count(is_counted) <= b.count(is_counted)
+
+  if a.size > 0 {
+    count_within(a[..a.size - 1], b[..min(a.size - 1, b.size)], is_counted)
+  }
+}
