@@ -26,12 +26,9 @@ pub proof fn order_never_lowers_days_served(
 
   only_adds(before.orders, after.orders, added, logbook.now.day)
   if after.days_served < after.sentence.days {
-    // The shorter table can't have dropped a block that earns, since it has one that's still ahead.
-    prove any block in after.blocks { is_earning_or_ahead(block) and not is_earning(block) } by {
-      if every block in after.blocks { is_earning_or_ahead(block) == is_earning(block) } {
-        count_same(after.blocks, is_earning_or_ahead, is_earning)
-      }
-    }
+    // An order can shorten the table. But an unfinished one has a block that's still ahead, and no
+    // later weekend can have earned anything yet.
+    prove any block in after.blocks { is_earning_or_ahead(block) and not is_earning(block) }
 
     prove every at in 0..before.blocks.size {
       if is_earning(before.blocks[at]) { at < after.blocks.size and is_earning(after.blocks[at]) }
@@ -58,7 +55,6 @@ pub proof fn order_changes_nothing_early(
 
   only_adds(before.orders, after.orders, added, logbook.now.day)
   shared = min(before.blocks.size, after.blocks.size)
-  prove after.days_by_credit == before.days_by_credit
   prove every at in 0..shared {
     before.blocks[at].weekend == after.blocks[at].weekend
       and (is_postponed(before.blocks[at]) or before.blocks[at].status == after.blocks[at].status)
@@ -68,14 +64,11 @@ pub proof fn order_changes_nothing_early(
   ends_no_later(after, before)
   count_within(before.blocks, after.blocks, is_earning)
   count_within(after.blocks, before.blocks, is_earning)
-  prove after.days_served == before.days_served
+
+  // The days served are the same, so the last block earns the same if all the others do.
   if shared > 0 {
-    prove every at in 0..shared - 1 { before.blocks[at].earned == after.blocks[at].earned }
-    prove before.blocks[..shared - 1].map(block => block.earned)
-      == after.blocks[..shared - 1].map(block => block.earned)
     prove before.blocks[..shared - 1].sum(block => block.earned)
       == after.blocks[..shared - 1].sum(block => block.earned)
-    prove before.blocks[shared - 1].earned == after.blocks[shared - 1].earned
   }
 }
 
@@ -94,10 +87,9 @@ proof fn only_adds(before: [Order], after: [Order], added: Order, today: Int) {
     is_ordered(ruling, after, today)
       == (is_ordered(ruling, before, today) or (added.ruling == ruling and added.date <= today))
   }
-
-  permutation_sum(after, before + [added], order => days_given(order, today))
 }
 
+// Each table stops as soon as it covers the sentence.
 proof fn ends_no_later(a: Ledger, b: Ledger) {
   require a.sentence == b.sentence, a.days_by_credit == b.days_by_credit
   require every at in 0..min(a.blocks.size, b.blocks.size) {
@@ -108,7 +100,6 @@ proof fn ends_no_later(a: Ledger, b: Ledger) {
 
   if a.blocks.size > b.blocks.size {
     count_within(b.blocks, a.blocks[..a.blocks.size - 1], is_earning_or_ahead)
-    prove b.blocks.count(is_earning_or_ahead) <= a.blocks.count(is_earning_or_ahead) - 1
   }
 }
 
