@@ -23,24 +23,14 @@ Each has the answer that the program gives today.
 
 ## Other rules
 **Orders**
-- An order is in force from the start of its own date.
-- A credit gives whole days, at least 1. Credits count before any block, earliest first, up to the
-  sentence, and the blocks cover only the rest.
-- An excuse makes a scheduled or forfeited block `excused`. It earns nothing, and the projection adds
-  a weekend in its place.
-- A restore makes a block that's forfeited or has no release logged `restored`, and it earns as a
-  served one does. It outranks an excuse.
 - A postponed block names the next open weekend, even an excused one.
 - When any credit counts, days served read `7 (3 by credit)`. If credit covers the whole sentence,
   the last weekend is `none (complete)`, there's no table, and each entry with no other reason to go
   uncounted `is not needed`.
-- Every order is listed under the table, before the entries that aren't counted. They go by date,
-  then credit, excuse, restore, then by Friday.
-- An order that's dated after the report's day is `not yet in force`. Otherwise a credit is
-  `counted N`, and an excuse or a restore is `applied` if it gave a row its status, or has `no effect`.
-- A case is refused for a malformed order, a weekend that isn't given by its Friday, a restore that
-  isn't dated after its Sunday, a second credit with the same date, or a second excuse or restore of
-  the same Friday. That goes for an order that's not yet in force, too.
+- Orders are listed before the entries that aren't counted. They go by date, then credit, excuse,
+  restore, then by Friday.
+- A bad or repeated order refuses its case, even in a report from before its date. For a repeat, the
+  message names the later line.
 - An order's reason is shown with single spaces between its words.
 
 **The log**

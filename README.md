@@ -32,7 +32,7 @@ Name any number of cases, or `-` for standard input. Without `--as-of`, it repor
 machine's time zone. It exits with 1 if a case couldn't be reported (the others still are), with 2
 for a bad option, calendar or time zone, and with 3 if output was lost.
 
-**A case** has each of five terms once, and the log. Its lines may be in any order.
+**A case** has each of five terms once, the log, and any orders. Its lines may be in any order.
 
     sentence-days  9            # the whole sentence
     block-days     2            # what one weekend counts as
@@ -43,9 +43,32 @@ for a bad option, calendar or time zone, and with 3 if output was lost.
     in   2027-01-08 17:55
     out  2027-01-10 18:00
 
+**An order** gives its own date, and is in force from the start of that day. Its reason is optional,
+and changes nothing: `credit 2 weeks` gives two days.
+
+    order 2027-01-04 credit 3 Held on arrest
+    order 2027-01-12 excuse 2027-01-15 Surgery
+    order 2027-01-19 restore 2027-01-15
+
+- **credit** gives whole days, at least 1. Credits count before any block, earliest first, up to the
+  sentence. The blocks cover only the rest, so weekends that are no longer needed leave the table.
+- **excuse** names a Friday. If that block would be scheduled or forfeited, it's excused.
+- **restore** names a Friday, and has to be dated after its Sunday. If that block would be forfeited
+  or have no release logged, it's restored. A restore outranks an excuse.
+
+A closed weekend stays postponed, whatever is ordered. A case is refused for a second credit with the
+same date, or a second excuse or a second restore of the same Friday. Each order is listed under the
+table. A credit is `counted N`, and an excuse or a restore is `applied` if it gave a row its status,
+and otherwise has `no effect`. One that's dated after the report's day is `not yet in force`.
+
+**Where the log can't show what happened, the remedy is an order.** Someone who's held for more than
+a week, for example, earns nothing by the log, and needs a restore for each of those weekends.
+
 **The calendar** has a holiday or a closure on each line, with an optional reason. A range has no
 spaces. **Only the date or range closes the jail,** whatever the reason says. A reason that looks
 like a range, as in `closure 2027-01-20 Repairs to Jan 26`, is refused, but `Repairs, all week` isn't.
+**Any date that the calendar doesn't list is taken as open.** So if it's empty, out of date or cut
+short, a closed weekend shows as forfeited.
 
     # A date with no year comes back every year.
     holiday  12-25                   Christmas Day
@@ -54,28 +77,36 @@ like a range, as in `closure 2027-01-20 Repairs to Jan 26`, is refused, but `Rep
 
 | Status | Means |
 |-|-|
-| served | Checked in on time, and released on Sunday or later. Only this earns days. |
+| served | Checked in on time, and released on Sunday or later. It earns the block's days. |
 | forfeited | Late, no check-in, or left before Sunday. Never until the grace time is over. |
+| restored | Given back by an order. It earns as a served block does, and no other status earns days. |
+| excused | Let off by an order. It earns nothing, and the projection adds a weekend in its place. |
 | postponed | The calendar closes the Friday, the Saturday or the Sunday. |
-| no release logged | Checked in on time, but it earns nothing until the release is entered. |
+| no release logged | Checked in on time, but it earns nothing until the release or a restore is entered. |
 | in custody, scheduled | Under way, or still ahead. The projection supposes that these will be served. |
 
 ## What's proved, and what isn't
-**Proved,** for any sentence and log, and whatever the calendar answers:
-- Days served never exceed the sentence, and days served and days left add up to it. None are left
-  just when no block is under way or still ahead.
-- Each served block earns a whole block's days, except that the sentence's last earns only what's
-  left. No other block earns any.
-- An open weekend is judged by its own week's entries alone, so a late check-in costs no other block.
-  It's served just when the first release after a timely check-in is on Sunday to Thursday, even if
-  there's another check-in between them. A check-in and a release in the same minute are read as
-  NOTES.md says.
-- No block is forfeited until its grace time is over, and none is served before its Sunday.
+**Proved,** for any sentence, log and orders, and whatever the calendar answers:
+- Days served are the credit counted plus the table's days. They never exceed the sentence, and days
+  served and days left add up to it. None are left just when no block is under way or still ahead.
+- The credit counted is all that's in force, up to the sentence.
+- Each served or restored block earns a whole block's days, except that the sentence's last earns only
+  what's left. No other block earns any.
+- An open weekend is judged by its own week's entries and the orders in force that name it, so a late
+  check-in costs no other block. It's served just when the first release after a timely check-in is
+  on Sunday to Thursday, even if there's another check-in between them. A check-in and a release in
+  the same minute are read as NOTES.md says. It's excused or restored just as described above.
+- No block is forfeited until its grace time is over, and none earns days before its Sunday.
 - A block is postponed, and so neither forfeited nor counted, just when the calendar answers with a
   closure for its weekend. It's then due on the next open weekend. No weekend is skipped.
 - The last weekend is one for which the calendar gave no closure, and it's the first by which the
-  blocks that are served, under way or still ahead cover the sentence. A sentence is refused as too
-  long only if all such blocks up to the end of the year 9999 are too few.
+  credit and the blocks that are served, restored, under way or still ahead cover the sentence. There
+  is none just when credit covers it all. A sentence is refused as too long only if the credit and
+  all such blocks up to the end of the year 9999 are too few.
+- Adding an order never lowers days served. Before its date, it changes no total, and no block's
+  status or days. Both are about a case that's reported with and without the order, and not refused.
+- Each order is listed once, by date, with the outcome described above. What the credits are listed
+  as counting adds up to the credit in the days served.
 - A run loads the calendar at most once.
 
 All but the last of those are about the figures, from when the files have been read until the report
@@ -87,12 +118,15 @@ asked about. If one doesn't, the program stops. This can't see a closure that's 
 **Only tested:**
 - That the Go module finds every closure. So "the finish is never on a closed weekend" is proved of
   the calendar's answers, and tested of its file.
-- Reading dates and the two kinds of file. That includes refusing a range in a reason, which
-  goes by the spellings in NOTES.md, and can't know every way to say it in words.
+- Reading dates and the two kinds of file. That includes refusing a repeated order or an early
+  restore. It also includes refusing a range in a calendar's reason, which goes by the spellings in
+  NOTES.md, and can't know every way to say it in words.
+- How orders with the same date are sorted.
 - Reading the options, passing what was read to the proved code, printing the report, and the exit
   codes.
 
-One test compares the whole command, with the real calendar, against a simple model. It draws ranges
-and yearly holidays on past and future weekends, any grace time, and reports made during a weekend.
-Others try every small log, every yearly holiday on every weekday, every kind of line end, and many
-ways to write a range. A script runs a sentence that lasts from the year 1 to 9999.
+Some tests compare the whole command, with the real calendar, against a simple model. They draw ranges
+and yearly holidays on past and future weekends, any grace time, orders, and reports made during a
+weekend. Others try every small log, every set of orders on two weekends, every yearly holiday on
+every weekday, every kind of line end, and many ways to write a range. A script runs a sentence that
+lasts from the year 1 to 9999, with no orders and with three for each weekend.
