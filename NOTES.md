@@ -3,15 +3,18 @@
 ## Open questions about the spec
 Each has the answer that the program gives today.
 
-- **Can a credit and a block cover the same days?** Yes. A credit doesn't say which days it's for, so
-  one that's given for a weekend that's also served or restored counts on top of that block.
-- **What if a judge takes an order back?** No order undoes another. The clerk has to delete its
-  line, which also changes the reports for the days when it was in force.
+- **May a report order with an earlier time take a served block away?** No. The ticket judges the
+  block by the order's time, but rule 7 says that no order lowers days served, and the ticket doesn't
+  lift it. So a block that's served by the case's time, and would earn nothing by the order's, stays
+  served, and the order has `no effect`. Everywhere else an earlier time applies. So with an order for
+  16:00 in place of 18:00, a check-in at 17:55 is `forfeited, late` until its Sunday release, and
+  `served` from then on. If a judge's earlier time should cost the block, rule 7 needs an exception.
 
 ## Rules that must always hold
 1. Days served are the credit counted plus the table's days, and never exceed the sentence. Days
    served and days left add up to it.
-2. A check-in after the grace time costs that block, unless it's restored, and no other.
+2. A check-in after the grace time costs that block, unless it's restored, and no other. The grace
+   time runs from the check-in time that the block is judged by.
 3. Whoever checks in on time on an open weekend that their sentence needs, and is held until Sunday,
    gets that block's days. Nothing else earns any, except a credit or a restore.
 4. A closed weekend is neither forfeited nor counted, whatever is ordered, and its block moves to
@@ -20,15 +23,24 @@ Each has the answer that the program gives today.
 6. Nobody is scheduled for more weekends, or fewer, than their sentence needs.
 7. Adding an order never lowers anyone's days served.
 8. An order changes no figure or status in a report from before its date.
+9. A report order sets the check-in time of the weekend that it names, and of no other. It gives way
+   only to rule 7, where it would take a served block's days.
 
 ## Other rules
 **Orders**
-- A postponed block names the next open weekend, even an excused one.
+- A credit doesn't say which days it's for, so one that's given for a weekend that's also served or
+  restored counts on top of that block.
+- No order undoes another. If a judge takes one back, the clerk has to delete its line, which also
+  changes the reports for the days when it was in force.
+- A postponed block names the next open weekend, even an excused one. A report order doesn't move
+  with it.
+- With a restore in force, a report order can't cost its block any days, so even an earlier time
+  applies. A check-in that it makes late is then `restored`.
 - When any credit counts, days served read `7 (3 by credit)`. If credit covers the whole sentence,
   the last weekend is `none (complete)`, there's no table, and each entry with no other reason to go
   uncounted `is not needed`.
 - Orders are listed before the entries that aren't counted. They go by date, then credit, excuse,
-  restore, then by Friday.
+  restore, report, then by Friday.
 - A bad or repeated order refuses its case, even in a report from before its date. For a repeat, the
   message names the later line.
 - An order's reason is shown with single spaces between its words.
