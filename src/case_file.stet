@@ -17,7 +17,7 @@ pub table Key   | word: Str       | takes: Str {
   grace_minutes | "grace-minutes" | "a whole number of minutes, from 0 to 1440"
   check_in      | "in"            | "a date and a time, as in 2027-01-08 18:00"
   release       | "out"           | "a date and a time, as in 2027-01-10 18:00"
-  order         | "order"         | "a date, and then credit DAYS, excuse FRIDAY or restore FRIDAY"
+  order         | "order"         | "a date, and then credit DAYS, excuse FRIDAY, restore FRIDAY or report FRIDAY HH:MM"
 }
 
 pub type Mistake =
@@ -68,22 +68,28 @@ fn parse_grace(text: Str) -> GraceMinutes? { GraceMinutes.of(try text.to_int()) 
 
 fn parse_weekend(text: Str) -> Weekend? { Weekend.starting(try weekends.parse_day(text)) }
 
-fn parse_ruling(word: Str, value: Str) -> Ruling? {
+// Returns the ruling, and the words that follow it.
+fn parse_ruling(words: [Str]) -> (Ruling, [Str])? {
+  [word, value, ..] = words else return none
   match try court_orders.Kind.from_name(word) {
-    :credit => :credit(try parse_days(value))
-    :excuse => :excuse(try parse_weekend(value))
-    :restore => :restore(try parse_weekend(value))
+    :credit => (:credit(try parse_days(value)), words[2..])
+    :excuse => (:excuse(try parse_weekend(value)), words[2..])
+    :restore => (:restore(try parse_weekend(value)), words[2..])
+    :report => {
+      minute = try weekends.parse_minute(try words.get(2))
+      (:report(try parse_weekend(value), minute), words[3..])
+    }
   }
 }
 
 fn parse_order(text: Str) -> Order {
   malformed = Mistake.bad_value(:order)
   words = text.words().list()
-  [date_text, word, value, ..] = words else fail malformed
+  date_text = words.first() else fail malformed
   date = weekends.parse_day(date_text) else fail malformed
-  ruling = parse_ruling(word, value) else fail malformed
+  (ruling, reason) = parse_ruling(words[1..]) else fail malformed
   if not ruling.may_be_dated(date) { fail Mistake.early_restore }
-  Order { date, ruling, reason: words[3..].join(" ") }
+  Order { date, ruling, reason: reason.join(" ") }
 }
 
 fn Draft.add(edit self, word: Str, value: Str) {

@@ -46,6 +46,9 @@ test "any case reads back as it's written" (drawn: Case) {
       :credit(days) => "credit {days}"
       :excuse(named) => "excuse {weekends.day_text(named.friday)}"
       :restore(named) => "restore {weekends.day_text(named.friday)}"
+      :report(named, minute) => {
+        "report {weekends.day_text(named.friday)} {weekends.minute_text(minute)}"
+      }
     }
 
     text.add("order {weekends.day_text(order.date)} {ruling} {order.reason}\n")
@@ -105,6 +108,17 @@ test "a malformed order is refused" {
     "2027-01-04 excuse 2027-01-08..2027-01-15",
     "2027-01-19 restore",
     "2027-01-19 restore 2027-01-10",
+    "2027-01-12 report",
+    "2027-01-12 report 21:00",
+    "2027-01-12 report 2027-01-15",
+    "2027-01-12 report 2027-01-15 # 21:00",
+    "2027-01-12 report 2027-01-15 Late shift",
+    "2027-01-12 report 2027-01-15 24:00",
+    "2027-01-12 report 2027-01-15 21:60",
+    "2027-01-12 report 2027-01-15 9:00",
+    "2027-01-12 report 2027-01-15 21:00:00",
+    "2027-01-12 report 2027-01-15T21:00",
+    "2027-01-12 report 2027-01-16 21:00",
     "2027-01-04 pardon 3",
     "2027-01-04 09:00 credit 3",
     "2027-02-30 credit 3",
@@ -139,6 +153,15 @@ test "a second restore of the same Friday is refused, but an excuse of it isn't"
   expect refusal("{first}order 2027-01-19 excuse 2027-01-08") is none
 }
 
+test "a second report order for the same Friday is refused, whatever its date and time" {
+  first = "order 2027-01-12 report 2027-01-15 21:00\n"
+  second = "order {each("2027-01-12", "2027-03-01")} report 2027-01-15 {each("21:00", "22:00")}"
+  expect refusal(first + second) == "line 7: there's already an order to report 2027-01-15"
+
+  other = each("report 2027-01-22 21:00", "excuse 2027-01-15", "restore 2027-01-15")
+  expect refusal("{first}order 2027-01-19 {other}") is none
+}
+
 test "a restore has to be dated after its Sunday" {
   expect refusal("order {each("2027-01-04", "2027-01-08", "2027-01-10")} restore 2027-01-08")
     == "line 6: a restore has to be dated after its Sunday"
@@ -149,6 +172,7 @@ expect parse("{terms}arrived 2027-01-08 18:00") fails InvalidCase.at_line(6, :un
 
 test "a damaged case is read or refused, and never crashes" (position: u16, damage: Char) {
   text = "{terms}in 2027-01-08 17:55\norder 2027-01-04 credit 3 Held\n"
+    + "order 2027-01-12 report 2027-01-15 21:00\n"
   at = Int(position) % text.size
   _ = parse("{text[..at]}{damage}{text[at + 1..]}") catch e { expect e.message() != "" }
 }

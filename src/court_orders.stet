@@ -1,8 +1,8 @@
 // What a judge has ordered in a case, and which of it is in force on a given day.
 import time { DayNumber }
-import ./weekends { Days, Weekend }
+import ./weekends { Days, MinuteOfDay, Weekend }
 
-pub type Ruling = credit(Days) | excuse(Weekend) | restore(Weekend)
+pub type Ruling = credit(Days) | excuse(Weekend) | restore(Weekend) | report(Weekend, MinuteOfDay)
 
 pub data Order { date: DayNumber, ruling: Ruling, reason: Text } where ruling.may_be_dated(date)
 
@@ -14,10 +14,10 @@ pub fn Ruling.may_be_dated(self, date: DayNumber) -> Bool {
 pub fn Order.is_in_force(self, today: DayNumber) -> Bool { @date <= today }
 
 // Orders of one date are listed in this order.
-pub type Kind = credit | excuse | restore
+pub type Kind = credit | excuse | restore | report
 
-// What a case may have only one order for: a credit's date, or the Friday that's excused or
-// restored.
+// What a case may have only one order for: a credit's date, or the Friday that any other order
+// names.
 pub data Subject { kind: Kind, day: DayNumber }
 
 pub fn Order.subject(self) -> Subject {
@@ -25,6 +25,7 @@ pub fn Order.subject(self) -> Subject {
     :credit(_) => Subject { kind: :credit, day: @date }
     :excuse(weekend) => Subject { kind: :excuse, day: weekend.friday }
     :restore(weekend) => Subject { kind: :restore, day: weekend.friday }
+    :report(weekend, _) => Subject { kind: :report, day: weekend.friday }
   }
 }
 
@@ -43,6 +44,19 @@ pub fn rulings_in_force(orders: [Order], today: DayNumber) -> Set<Ruling> {
   claim every ruling: Ruling { result.has(ruling) == is_ordered(ruling, orders, today) }
 
   Set.of(orders.filter(order => order.is_in_force(today)).map(order => order.ruling))
+}
+
+// The check-in times that the report orders in force have set. A case file can't have two for one
+// weekend. From any other caller, the later time counts, so that their order doesn't matter.
+pub fn check_in_times(orders: [Order], today: DayNumber) -> Map<Weekend, MinuteOfDay> {
+  var times = Map<Weekend, MinuteOfDay>()
+  for order in orders {
+    if order.ruling is :report(weekend, minute) and order.is_in_force(today) {
+      times[weekend] = max(minute, times.get(weekend) else minute)
+    }
+  }
+
+  times
 }
 
 // The days that this order gives in a report on that day.

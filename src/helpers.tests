@@ -28,6 +28,11 @@ pub fn restore(date: Str, friday: Str) -> Order {
   Order { date: day(date), ruling: :restore(weekend(friday)), reason: "" }
 }
 
+pub fn report_at(date: Str, friday: Str, clock: Str) -> Order {
+  minute = weekends.parse_minute(clock) else panic("that's not a time")
+  Order { date: day(date), ruling: :report(weekend(friday), minute), reason: "" }
+}
+
 // All that Unicode counts as the end of a line.
 pub const line_ends: List<Text> = [
   "\n",

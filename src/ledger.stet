@@ -5,13 +5,18 @@ import time { DayNumber }
 import ./attendance { Attendance, Logbook, Reporting, judge }
 import ./court { Calendar, Closure, Court }
 import ./court_orders { Order, Ruling, credit_counted, days_given, is_ordered }
-import ./weekends { Days, Weekend }
+import ./weekends { Days, MinuteOfDay, Weekend }
 
 pub data Sentence { days: Days, days_per_block: Days, start: Weekend, reporting: Reporting }
 
 pub type Status = postponed(List<Closure>) | open(Attendance) | excused | restored
 
-pub data Block { weekend: Weekend, status: Status, earned: Int }
+pub data Block {
+  weekend: Weekend,
+  status: Status,
+  earned: Int,
+  ordered_time: MinuteOfDay? = none,  // the check-in time that it was judged by, if an order set it
+}
 
 // Has a block for each weekend, from the sentence's first to its projected last. It has none if
 // credit covers the whole sentence.
@@ -106,17 +111,29 @@ table status_by_order(seen: Attendance, has_restore: Bool, has_excuse: Bool) -> 
   _ | _ | _ => :open(seen)
 }
 
-fn status_of(
+fn open_status(
   weekend: Weekend,
   reporting: Reporting,
   logbook: Logbook,
   rulings: Set<Ruling>,
-  calendar: Calendar,
 ) -> Status {
-  closures = calendar.closures(weekend)
-  if not closures.is_empty() { return :postponed(closures) }
   seen = judge(weekend, reporting, logbook.week(weekend), logbook.now)
   status_by_order(seen, rulings.has(:restore(weekend)), rulings.has(:excuse(weekend)))
+}
+
+// Returns the weekend's status, and the ordered time if it was judged by that.
+fn status_of(
+  weekend: Weekend,
+  reporting: Reporting,
+  ordered_time: MinuteOfDay?,
+  logbook: Logbook,
+  rulings: Set<Ruling>,
+  calendar: Calendar,
+) -> (Status, MinuteOfDay?) {
+  closures = calendar.closures(weekend)
+  if not closures.is_empty() { return (:postponed(closures), none) }
+  minute = ordered_time else reporting.time
+  (open_status(weekend, Reporting { ..reporting, time: minute }, logbook, rulings), ordered_time)
 }
 
 pub fn Ledger.tally(
@@ -164,6 +181,7 @@ pub fn Ledger.tally(
   }
 
   rulings = court_orders.rulings_in_force(orders, today)
+  times = court_orders.check_in_times(orders, today)
   loop {
     invariant days_to_plan
       == sentence.days
@@ -189,14 +207,15 @@ pub fn Ledger.tally(
       call.result == [] and is_usable(status_if_open(call.args.weekend, sentence, logbook, orders))
     })
 
-    status = status_of(weekend, sentence.reporting, logbook, rulings, calendar)
+    (status, ordered_time) =
+      status_of(weekend, sentence.reporting, times.get(weekend), logbook, rulings, calendar)
     if status.is_counted_on() { days_to_plan -= min(sentence.days_per_block, days_to_plan) }
 
     // The last block earns only what's left of the sentence.
     earnable = min(sentence.days_per_block, sentence.days - days_served)
     earned = if status is :open(:served) | :restored { earnable } else { 0 }
     days_served += earned
-    blocks.push(Block { weekend, status, earned })
+    blocks.push(Block { weekend, status, earned, ordered_time })
 
     if days_to_plan == 0 {
       return Ledger { sentence, orders, today, days_by_credit, blocks, days_served }
@@ -264,12 +283,20 @@ spec fn is_first_open_from(from: Int, weekend: Weekend, blocks: [Block]) -> Bool
 
 pub type Outcome = counted(Int) | applied | no_effect | not_yet_in_force
 
+fn Ledger.block_of(self, weekend: Weekend) -> read Block? {
+  @blocks.get((weekend.friday - @sentence.start.friday) / 7)
+}
+
 // Whether this weekend is in the table, with this status.
 fn Ledger.shows(self, weekend: Weekend, status: Status) -> Bool {
   claim result == any block in @blocks { block.weekend == weekend and block.status == status }
 
-  @blocks.get((weekend.friday - @sentence.start.friday) / 7) is some(block)
-    and block.status == status
+  @block_of(weekend) is some(block) and block.status == status
+}
+
+// Whether this weekend is in the table, and was judged by an order for this time.
+fn Ledger.used_time(self, weekend: Weekend, minute: MinuteOfDay) -> Bool {
+  @block_of(weekend) is some(block) and block.ordered_time == minute
 }
 
 spec fn days_counted(outcome: Outcome) -> Int {
@@ -332,6 +359,7 @@ pub fn Ledger.outcomes(self) -> List<(Order, Outcome)> {
       :credit(days) => :counted(min(days, uncounted))
       :excuse(weekend) => if @shows(weekend, :excused) { :applied } else { :no_effect }
       :restore(weekend) => if @shows(weekend, :restored) { :applied } else { :no_effect }
+      :report(weekend, minute) => if @used_time(weekend, minute) { :applied } else { :no_effect }
     }
 
     if outcome is :counted(days) { uncounted -= days }

@@ -1,5 +1,5 @@
 import ./attendance { Entry }
-import ./helpers { at, check_in, credit, day, excuse, release, restore, weekend }
+import ./helpers { at, check_in, credit, day, excuse, release, report_at, restore, weekend }
 
 // Tallies a sentence of two days a block, with the grace time ending at 18:30.
 fn tallied(
@@ -179,4 +179,58 @@ test "a restore has no effect on a weekend that's served, closed or not in the t
   ledger = tallied(4, three_weekends("18:31"), "2027-02-01 09:00", "holiday 01-17", orders: orders)
   expect ledger.earnings() == [2, 0, 2]
   expect ledger.outcomes().all(each => each.1 is :no_effect)
+}
+
+fn Ledger.statuses(self) -> List<Status> { @blocks.map(block => block.status) }
+
+fn Ledger.effects(self) -> List<Outcome> { @outcomes().map(each => each.1) }
+
+test "a report order moves its weekend's check-in time, with the same grace" {
+  orders = [report_at(each("2027-01-12", "2027-01-16", "2027-01-25"), "2027-01-15", "21:00")]
+  on_time = tallied(6, three_weekends("21:30"), "2027-01-25 00:00", orders: orders)
+  expect on_time.earnings() == [2, 2, 2] and on_time.effects() == [:applied]
+
+  late = tallied(6, three_weekends("21:31"), "2027-01-25 00:00", orders: orders)
+  expect late.blocks[1].status == :open(:late) and late.effects() == [:applied]
+}
+
+test "a report order does nothing before its date, or for another weekend" {
+  (order, effect) = each(
+    (report_at("2027-01-26", "2027-01-15", "21:00"), Outcome.not_yet_in_force),
+    (report_at("2027-01-12", "2027-01-08", "21:00"), Outcome.applied),
+    (report_at("2027-01-12", "2027-01-22", "21:00"), Outcome.applied),
+    (report_at("2027-01-12", "2027-01-01", "21:00"), Outcome.no_effect),
+    (report_at("2027-01-12", "2027-02-05", "21:00"), Outcome.no_effect),
+  )
+  ledger = tallied(6, three_weekends("20:55"), "2027-01-25 23:59", orders: [order])
+  expect ledger.earnings() == [2, 0, 2, 0] and ledger.effects() == [effect]
+}
+
+test "a report order doesn't move with a postponed block" {
+  orders = [report_at("2027-01-04", "2027-01-08", "21:00")]
+  ledger = tallied(2, three_weekends("20:55"), "2027-01-25 09:00", "holiday 01-09", orders: orders)
+  expect ledger.blocks[1].status == :open(:late) and ledger.effects() == [:no_effect]
+}
+
+test "a block is scheduled until the ordered time's grace is over, even on Saturday" {
+  (clock, last_minute, too_late) = each(
+    ("16:00", "2027-01-08 16:30", "2027-01-08 16:31"),
+    ("23:45", "2027-01-09 00:15", "2027-01-09 00:16"),
+  )
+  orders = [report_at("2027-01-04", "2027-01-08", clock)]
+  expect tallied(2, [], last_minute, orders: orders).statuses() == [:open(:scheduled)]
+  expect tallied(2, [], too_late, orders: orders).statuses() == [:open(:missed), :open(:scheduled)]
+}
+
+test "an excuse or a restore acts on the status that the ordered time gives" {
+  (other, status) = each(
+    (excuse("2027-01-19", "2027-01-15"), Status.excused),
+    (restore("2027-01-19", "2027-01-15"), Status.restored),
+  )
+  orders = [report_at("2027-01-19", "2027-01-15", "21:00"), other]
+  on_time = tallied(6, three_weekends("21:30"), "2027-01-25 09:00", orders: orders)
+  expect on_time.blocks[1].status == :open(:served) and on_time.effects() == [:no_effect, :applied]
+
+  late = tallied(6, three_weekends("21:31"), "2027-01-25 09:00", orders: orders)
+  expect late.blocks[1].status == status and late.effects() == [:applied, :applied]
 }

@@ -353,7 +353,7 @@ test "a bad order refuses its own case, and names the line" with scenarios {
       == CommandResult { ..refused(1, twice), stdout: kim_report }
 
     write_case("lee.txt", 4, "order 2027-01-04 excuse 2027-01-09\n")
-    saturday = "lee.txt: line 6: \"order\" takes a date, and then credit DAYS, excuse FRIDAY or restore FRIDAY"
+    saturday = "lee.txt: line 6: \"order\" takes a date, and then credit DAYS, excuse FRIDAY, restore FRIDAY or report FRIDAY HH:MM"
     expect run_as_of("2027-02-01T09:00", "lee.txt") == refused(1, saturday)
   })
 }

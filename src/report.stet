@@ -59,6 +59,7 @@ fn order_text(order: Order, outcome: Outcome) -> Text {
     :credit(days) => "credit {days}"
     :excuse(weekend) => "excuse {day_text(weekend.friday)}"
     :restore(weekend) => "restore {day_text(weekend.friday)}"
+    :report(weekend, minute) => "report {day_text(weekend.friday)} {minute_text(minute)}"
   }
 
   effect: Text = match outcome {
