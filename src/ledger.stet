@@ -105,6 +105,8 @@ fn Status.is_counted_on(self) -> Bool {
   self is :open(:served | :in_custody | :scheduled) | :restored
 }
 
+fn Status.earns_days(self) -> Bool { self is :open(:served) | :restored }
+
 table status_by_order(seen: Attendance, has_restore: Bool, has_excuse: Bool) -> Status {
   :late or :missed or :left_early or :no_release | true | _ => :restored
   :late or :missed or :left_early or :scheduled | _ | true => :excused
@@ -132,8 +134,12 @@ fn status_of(
 ) -> (Status, MinuteOfDay?) {
   closures = calendar.closures(weekend)
   if not closures.is_empty() { return (:postponed(closures), none) }
-  minute = ordered_time else reporting.time
-  (open_status(weekend, Reporting { ..reporting, time: minute }, logbook, rulings), ordered_time)
+  usual = open_status(weekend, reporting, logbook, rulings)
+  minute = ordered_time else return (usual, none)
+  ordered = open_status(weekend, Reporting { ..reporting, time: minute }, logbook, rulings)
+
+  // No order may lower days served, so an earlier time gives way if it would cost the block's days.
+  if usual.earns_days() and not ordered.earns_days() { (usual, none) } else { (ordered, minute) }
 }
 
 pub fn Ledger.tally(
@@ -213,7 +219,7 @@ pub fn Ledger.tally(
 
     // The last block earns only what's left of the sentence.
     earnable = min(sentence.days_per_block, sentence.days - days_served)
-    earned = if status is :open(:served) | :restored { earnable } else { 0 }
+    earned = if status.earns_days() { earnable } else { 0 }
     days_served += earned
     blocks.push(Block { weekend, status, earned, ordered_time })
 

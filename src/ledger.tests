@@ -234,3 +234,36 @@ test "an excuse or a restore acts on the status that the ordered time gives" {
   late = tallied(6, three_weekends("21:31"), "2027-01-25 09:00", orders: orders)
   expect late.blocks[1].status == status and late.effects() == [:applied, :applied]
 }
+
+test "an earlier time doesn't take a served block away, whenever it's ordered" {
+  orders = [report_at(each("2027-01-12", "2027-01-25"), "2027-01-15", "16:00")]
+  others: List<List<Order>> = [[], [excuse("2027-01-25", "2027-01-15")]]
+  ledger = tallied(6, three_weekends("17:55"), "2027-01-25 09:00", orders: each(others) + orders)
+  expect ledger.statuses() == List.filled(3, Status.open(:served)) and ledger.days_served == 6
+  expect ledger.effects().all(effect => effect is :no_effect)
+}
+
+test "an earlier time doesn't turn being sent away and coming back into leaving early" {
+  entries = three_weekends("17:55") + [check_in("2027-01-15 10:00"), release("2027-01-15 10:05")]
+  orders = [report_at("2027-01-12", "2027-01-15", "16:00")]
+  ledger = tallied(6, entries, "2027-01-25 09:00", orders: orders)
+  expect ledger.earnings() == [2, 2, 2] and ledger.effects() == [:no_effect]
+}
+
+test "an earlier time applies wherever it costs no days" {
+  (arrival, now, status) = each(
+    ("16:30", "2027-01-25 09:00", Status.open(:served)),
+    ("18:31", "2027-01-25 09:00", Status.open(:late)),
+    ("17:55", "2027-01-17 17:59", Status.open(:late)),
+  )
+  orders = [report_at("2027-01-12", "2027-01-15", "16:00")]
+  ledger = tallied(6, three_weekends(arrival), now, orders: orders)
+  expect ledger.blocks[1].status == status and ledger.effects() == [:applied]
+}
+
+test "an earlier time applies to a block that a restore gives back" {
+  orders = [report_at("2027-01-12", "2027-01-15", "16:00"), restore("2027-01-19", "2027-01-15")]
+  ledger = tallied(6, three_weekends("17:55"), "2027-01-25 09:00", orders: orders)
+  expect ledger.blocks[1].status == :restored and ledger.earnings() == [2, 2, 2]
+  expect ledger.effects() == [:applied, :applied]
+}
