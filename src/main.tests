@@ -327,6 +327,8 @@ test "credit makes some weekends, or all, unneeded" with scenarios {
   })
 }
 
+const malformed_order = "\"order\" takes a date, and then credit DAYS, excuse FRIDAY, restore FRIDAY or report FRIDAY HH:MM"
+
 test "a bad order refuses its own case, and names the line" with scenarios {
   with_tool(() => {
     write_case("ivy.txt", 4, "order 2027-01-10 restore 2027-01-08\n")
@@ -353,8 +355,280 @@ test "a bad order refuses its own case, and names the line" with scenarios {
       == CommandResult { ..refused(1, twice), stdout: kim_report }
 
     write_case("lee.txt", 4, "order 2027-01-04 excuse 2027-01-09\n")
-    saturday = "lee.txt: line 6: \"order\" takes a date, and then credit DAYS, excuse FRIDAY, restore FRIDAY or report FRIDAY HH:MM"
+    saturday = "lee.txt: line 6: {malformed_order}"
     expect run_as_of("2027-02-01T09:00", "lee.txt") == refused(1, saturday)
+  })
+}
+
+test "a check-in at the ordered time is served" with scenarios {
+  with_tool(() => {
+    write_case("dana.txt", 9, """
+      order 2027-01-12 report 2027-01-15 21:00 Late shift
+      in 2027-01-08 17:55
+      out 2027-01-10 18:00
+      in 2027-01-15 20:55
+      out 2027-01-17 18:00
+      in 2027-01-29 18:30
+      out 2027-01-31 18:05
+
+      """)
+
+    expect run_as_of("2027-02-01T09:00", "dana.txt") == printed("""
+      dana.txt, as of 2027-02-01 09:00
+      Sentence:      9 days, 2 for each block
+      Check-in:      Friday 18:00, with 30 minutes of grace
+      Days served:   6
+      Days left:     3
+      Last weekend:  2027-02-12 to 2027-02-14 (projected)
+
+      Friday      Status                   Days  Details
+      2027-01-08  served                      2  in Fri 17:55, out Sun 18:00
+      2027-01-15  served                      2  in Fri 20:55, out Sun 18:00
+      2027-01-22  postponed to 2027-01-29     0  closure: Boiler repairs
+      2027-01-29  served                      2  in Fri 18:30, out Sun 18:05
+      2027-02-05  scheduled                   0
+      2027-02-12  scheduled                   0
+      Order of 2027-01-12: report 2027-01-15 21:00, applied (Late shift)
+
+      """)
+  })
+}
+
+test "an ordered time has the same grace, and only on its own weekend" with scenarios {
+  with_tool(() => {
+    write_case("lee.txt", 6, """
+      order 2027-01-05 report 2027-01-15 21:00
+      order 2027-01-05 report 2027-01-08 21:00
+      in 2027-01-08 21:30
+      out 2027-01-10 18:00
+      in 2027-01-15 21:31
+      out 2027-01-17 18:00
+      in 2027-01-29 20:55
+      out 2027-01-31 18:00
+
+      """)
+
+    expect run_as_of("2027-02-01T09:00", "lee.txt") == printed("""
+      lee.txt, as of 2027-02-01 09:00
+      Sentence:      6 days, 2 for each block
+      Check-in:      Friday 18:00, with 30 minutes of grace
+      Days served:   2
+      Days left:     4
+      Last weekend:  2027-02-12 to 2027-02-14 (projected)
+
+      Friday      Status                   Days  Details
+      2027-01-08  served                      2  in Fri 21:30, out Sun 18:00
+      2027-01-15  forfeited, late             0  in Fri 21:31, out Sun 18:00
+      2027-01-22  postponed to 2027-01-29     0  closure: Boiler repairs
+      2027-01-29  forfeited, late             0  in Fri 20:55, out Sun 18:00
+      2027-02-05  scheduled                   0
+      2027-02-12  scheduled                   0
+      Order of 2027-01-05: report 2027-01-08 21:00, applied
+      Order of 2027-01-05: report 2027-01-15 21:00, applied
+
+      """)
+  })
+}
+
+test "a block waits until the ordered time's grace is over" with scenarios {
+  with_tool(() => {
+    write_case("waiting.txt", 6, """
+      order 2027-01-15 report 2027-01-15 21:00
+      in 2027-01-08 17:55
+      out 2027-01-10 18:00
+
+      """)
+
+    write_case("held.txt", 6, """
+      order 2027-01-15 report 2027-01-15 21:00
+      in 2027-01-08 17:55
+      out 2027-01-10 18:00
+      in 2027-01-15 20:55
+
+      """)
+
+    write_case("missed.txt", 6, """
+      order 2027-01-15 report 2027-01-15 20:59
+      in 2027-01-08 17:55
+      out 2027-01-10 18:00
+
+      """)
+
+    expect run_as_of("2027-01-15T21:30", "waiting.txt held.txt missed.txt") == printed("""
+      waiting.txt, as of 2027-01-15 21:30
+      Sentence:      6 days, 2 for each block
+      Check-in:      Friday 18:00, with 30 minutes of grace
+      Days served:   2
+      Days left:     4
+      Last weekend:  2027-01-29 to 2027-01-31 (projected)
+
+      Friday      Status                   Days  Details
+      2027-01-08  served                      2  in Fri 17:55, out Sun 18:00
+      2027-01-15  scheduled                   0
+      2027-01-22  postponed to 2027-01-29     0  closure: Boiler repairs
+      2027-01-29  scheduled                   0
+      Order of 2027-01-15: report 2027-01-15 21:00, applied
+
+      held.txt, as of 2027-01-15 21:30
+      Sentence:      6 days, 2 for each block
+      Check-in:      Friday 18:00, with 30 minutes of grace
+      Days served:   2
+      Days left:     4
+      Last weekend:  2027-01-29 to 2027-01-31 (projected)
+
+      Friday      Status                   Days  Details
+      2027-01-08  served                      2  in Fri 17:55, out Sun 18:00
+      2027-01-15  in custody                  0  in Fri 20:55
+      2027-01-22  postponed to 2027-01-29     0  closure: Boiler repairs
+      2027-01-29  scheduled                   0
+      Order of 2027-01-15: report 2027-01-15 21:00, applied
+
+      missed.txt, as of 2027-01-15 21:30
+      Sentence:      6 days, 2 for each block
+      Check-in:      Friday 18:00, with 30 minutes of grace
+      Days served:   2
+      Days left:     4
+      Last weekend:  2027-02-05 to 2027-02-07 (projected)
+
+      Friday      Status                   Days  Details
+      2027-01-08  served                      2  in Fri 17:55, out Sun 18:00
+      2027-01-15  forfeited, no check-in      0
+      2027-01-22  postponed to 2027-01-29     0  closure: Boiler repairs
+      2027-01-29  scheduled                   0
+      2027-02-05  scheduled                   0
+      Order of 2027-01-15: report 2027-01-15 20:59, applied
+
+      """)
+  })
+}
+
+test "a report order may be dated after its weekend" with scenarios {
+  with_tool(() => {
+    write_case("today.txt", 4, """
+      order 2027-01-19 report 2027-01-15 21:00
+      in 2027-01-08 17:55
+      out 2027-01-10 18:00
+      in 2027-01-15 20:55
+      out 2027-01-17 18:00
+
+      """)
+
+    write_case("tomorrow.txt", 4, """
+      order 2027-01-20 report 2027-01-15 21:00
+      in 2027-01-08 17:55
+      out 2027-01-10 18:00
+      in 2027-01-15 20:55
+      out 2027-01-17 18:00
+
+      """)
+
+    expect run_as_of("2027-01-19T00:00", "today.txt tomorrow.txt") == printed("""
+      today.txt, as of 2027-01-19 00:00
+      Sentence:      4 days, 2 for each block
+      Check-in:      Friday 18:00, with 30 minutes of grace
+      Days served:   4
+      Days left:     0
+      Last weekend:  2027-01-15 to 2027-01-17 (complete)
+
+      Friday      Status  Days  Details
+      2027-01-08  served     2  in Fri 17:55, out Sun 18:00
+      2027-01-15  served     2  in Fri 20:55, out Sun 18:00
+      Order of 2027-01-19: report 2027-01-15 21:00, applied
+
+      tomorrow.txt, as of 2027-01-19 00:00
+      Sentence:      4 days, 2 for each block
+      Check-in:      Friday 18:00, with 30 minutes of grace
+      Days served:   2
+      Days left:     2
+      Last weekend:  2027-01-29 to 2027-01-31 (projected)
+
+      Friday      Status                   Days  Details
+      2027-01-08  served                      2  in Fri 17:55, out Sun 18:00
+      2027-01-15  forfeited, late             0  in Fri 20:55, out Sun 18:00
+      2027-01-22  postponed to 2027-01-29     0  closure: Boiler repairs
+      2027-01-29  scheduled                   0
+      Order of 2027-01-20: report 2027-01-15 21:00, not yet in force
+
+      """)
+  })
+}
+
+test "report orders are listed after restores, and then by Friday" with scenarios {
+  with_tool(() => {
+    write_case("sam.txt", 8, """
+      order 2027-01-19 report 2027-03-19 20:00
+      order 2027-01-19 report 2027-01-29 19:00
+      order 2027-01-19 report 2027-01-22 20:00
+      order 2027-01-19 report 2027-01-15 21:00
+      order 2027-01-19 restore 2027-01-15
+      order 2027-01-27 excuse 2027-01-29 Surgery
+      in 2027-01-08 17:55
+      out 2027-01-10 18:00
+      in 2027-01-15 20:55
+      out 2027-01-17 18:00
+
+      """)
+
+    expect run_as_of("2027-02-01T09:00", "sam.txt") == printed("""
+      sam.txt, as of 2027-02-01 09:00
+      Sentence:      8 days, 2 for each block
+      Check-in:      Friday 18:00, with 30 minutes of grace
+      Days served:   4
+      Days left:     4
+      Last weekend:  2027-02-12 to 2027-02-14 (projected)
+
+      Friday      Status                   Days  Details
+      2027-01-08  served                      2  in Fri 17:55, out Sun 18:00
+      2027-01-15  served                      2  in Fri 20:55, out Sun 18:00
+      2027-01-22  postponed to 2027-01-29     0  closure: Boiler repairs
+      2027-01-29  excused                     0
+      2027-02-05  scheduled                   0
+      2027-02-12  scheduled                   0
+      Order of 2027-01-19: restore 2027-01-15, no effect
+      Order of 2027-01-19: report 2027-01-15 21:00, applied
+      Order of 2027-01-19: report 2027-01-22 20:00, no effect
+      Order of 2027-01-19: report 2027-01-29 19:00, applied
+      Order of 2027-01-19: report 2027-03-19 20:00, no effect
+      Order of 2027-01-27: excuse 2027-01-29, applied (Surgery)
+
+      """)
+  })
+}
+
+const served_weekend = "in 2027-01-08 17:55\nout 2027-01-10 18:00\n"
+
+test "a second report order for a Friday refuses its own case" with scenarios {
+  with_tool(() => {
+    orders = "order 2027-01-12 report 2027-01-15 21:00\norder 2027-01-13 report 2027-01-15 22:00\n"
+    write_case("twice.txt", 2, served_weekend + orders)
+    write_case("good.txt", 2, served_weekend)
+    twice = "twice.txt: line 9: there's already an order to report 2027-01-15"
+    good_report = """
+      good.txt, as of 2027-02-01 09:00
+      Sentence:      2 days, 2 for each block
+      Check-in:      Friday 18:00, with 30 minutes of grace
+      Days served:   2
+      Days left:     0
+      Last weekend:  2027-01-08 to 2027-01-10 (complete)
+
+      Friday      Status  Days  Details
+      2027-01-08  served     2  in Fri 17:55, out Sun 18:00
+
+      """
+    expect run_as_of("2027-02-01T09:00", "twice.txt good.txt")
+      == CommandResult { ..refused(1, twice), stdout: good_report }
+  })
+}
+
+test "a report order needs a Friday and a time" with scenarios {
+  with_tool(() => {
+    order = "{served_weekend}order 2027-01-12 report"
+    write_case("no-time.txt", 2, "{order} 2027-01-15 Late shift\n")
+    write_case("bad-time.txt", 2, "{order} 2027-01-15 24:00\n")
+    write_case("saturday.txt", 2, "{order} 2027-01-16 21:00\n")
+    names = ["no-time.txt", "bad-time.txt", "saturday.txt"]
+    stderr = names.map(name => "weekend-days: {name}: line 8: {malformed_order}\n").join("")
+    expect run_as_of("2027-02-01T09:00", names.join(" ")) == CommandResult { exit_code: 1, stderr }
   })
 }
 
