@@ -735,6 +735,35 @@ test "every set of orders on two weekends matches the model" with scenarios {
   })
 }
 
+// A time that's one minute off changes the status of a check-in at the deadline, or just after it.
+test "a report order on each kind of weekend matches the model" with scenarios {
+  kinds = model.weeks_of_each_kind()
+  week = each(kinds)
+  world = World {
+    days: 5,
+    days_per_block: 2,
+    start: :new_year,
+    report_time: 18 * 60,
+    grace: 30,
+    weeks: [week, week, week],
+  }
+
+  // The restore shares the report order's date if that's after the weekend.
+  grant = model.Grant.report(each(-2, -1, 0, 1, 345))
+  report_order = Decree { grant, week: 1, delay: each(-3, 3), has_reason: true }
+  excuse = Decree { grant: :excuse, week: 1, delay: 0, has_reason: false }
+  restore = Decree { grant: :restore, week: 1, delay: 0, has_reason: false }
+  other_orders: List<List<Decree>> = [[], [excuse], [restore], [restore, excuse]]
+  with_tool(() => {
+    for others in other_orders {
+      orders = [report_order] + others
+      for now in Instant.all.map(instant => world.minute(1, instant)) {
+        expect reported(world, now, orders: orders) == world.report(now, orders)
+      }
+    }
+  })
+}
+
 fn days_served(lines: [Text]) -> Int {
   lines[3].words().get(2)?.to_int() else panic("the report has no days served")
 }

@@ -81,7 +81,10 @@ pub data Logged { is_check_in: Bool, minute: Int }
 
 type NearWeek = Int where -1 <= it <= 5
 type Delay = Int where -8 <= it <= 8
-pub type Grant = credit(Few) | excuse | restore
+
+// How many minutes a report order's time is after the case's, going round the clock.
+type Shift = Int where -day_minutes < it < day_minutes
+pub type Grant = credit(Few) | excuse | restore | report(Shift)
 
 // An order that's dated near one of the first weekends, and names it unless it's a credit.
 pub data Decree { grant: Grant, week: NearWeek, delay: Delay, has_reason: Bool }
@@ -93,6 +96,7 @@ pub fn Decree.day(self) -> Int {
 
 fn Decree.repeats(self, other: Decree) -> Bool {
   if @grant is :credit(_) { return other.grant is :credit(_) and @day() == other.day() }
+  if @grant is :report(_) { return other.grant is :report(_) and @week == other.week }
   @grant == other.grant and @week == other.week
 }
 
@@ -185,6 +189,7 @@ fn World.ruling(self, order: Decree) -> Text {
     :credit(days) => "credit {days}"
     :excuse => "excuse {@date(7 * order.week)}"
     :restore => "restore {@date(7 * order.week)}"
+    :report(shift) => "report {@date(7 * order.week)} {clock(@report_time + shift)}"
   }
 }
 
@@ -255,16 +260,33 @@ fn overruled(plain: Str, week: Int, in_force: [Decree]) -> Text {
   plain
 }
 
-// Lists the orders, given the days that credit covers and each row's status.
+// Returns an open weekend's status, and whether it was judged by a report order's time.
+fn World.judged(self, week: Int, log: [Logged], now: Int, in_force: [Decree]) -> (Text, Bool) {
+  unordered = overruled(status(log, @deadline(), now), week, in_force)
+  for order in in_force {
+    if order.week == week and order.grant is :report(shift) {
+      deadline = (@report_time + shift).floor_mod(day_minutes) + @grace
+      outcome = overruled(status(log, deadline, now), week, in_force)
+      lowers_days = unordered is "served" | "restored" and outcome is not ("served" | "restored")
+      if not lowers_days { return (outcome, true) }
+    }
+  }
+
+  (unordered, false)
+}
+
+// Lists the orders, given the days that credit covers, each row's status, and the weeks that were
+// judged by an ordered time.
 fn World.order_lines(
   self,
   orders: [Decree],
   now: Int,
   by_credit: Int,
   statuses: [Text],
+  retimed: [Int],
 ) -> List<Text> {
   // The words credit, excuse and restore happen to be in alphabetical order.
-  listed = orders.sorted_by(order => "{@date(order.day())} {@ruling(order)}")
+  listed = orders.sorted_by(order => (order.day(), order.grant is :report(_), @ruling(order)))
   var lines = List<Text>(), unclaimed = by_credit
   for order in listed {
     status_shown = statuses.get(order.week) else ""
@@ -274,6 +296,8 @@ fn World.order_lines(
     } else if order.grant is :credit(days) {
       effect = "counted {min(days, unclaimed)}"
       unclaimed = max(unclaimed - days, 0)
+    } else if order.grant is :report(_) {
+      if retimed.has(order.week) { effect = "applied" }
     } else if status_shown == if order.grant is :excuse { "excused" } else { "restored" } {
       effect = "applied"
     }
@@ -291,6 +315,7 @@ pub fn World.report(self, now: Int, orders: [Decree] = []) -> List<Text> {
   by_credit = min(@days, in_force.sum(order => if order.grant is :credit(days) { days } else { 0 }))
   var rows = List<Text>()
   var statuses = List<Text>()
+  var retimed = List<Int>()
   var served = by_credit
   var planned = by_credit
   var week = 0
@@ -302,10 +327,10 @@ pub fn World.report(self, now: Int, orders: [Decree] = []) -> List<Text> {
 
     var reopening = week
     while not @closures(reopening).is_empty() { reopening += 1 }
-    outcome = if reopening == week {
-      overruled(status(log, @deadline(), now - friday), week, in_force)
+    (outcome, is_retimed) = if reopening == week {
+      @judged(week, log, now - friday, in_force)
     } else {
-      "postponed to {@date(7 * reopening)}"
+      ("postponed to {@date(7 * reopening)}", false)
     }
 
     before = served
@@ -323,11 +348,12 @@ pub fn World.report(self, now: Int, orders: [Decree] = []) -> List<Text> {
 
     rows.push("{@date(7 * week)} {outcome} {served - before} {details.join(", ")}".trim_end())
     statuses.push(outcome)
+    if is_retimed { retimed.push(week) }
     week += 1
   }
 
   if week > 0 { rows.insert(0, "Friday Status Days Details") }
-  rows += @order_lines(orders, now, by_credit, statuses)
+  rows += @order_lines(orders, now, by_credit, statuses, retimed)
   for entry in @log() {
     why = if entry.minute > now {
       "after the time of this report"
