@@ -27,7 +27,7 @@ with open("ordered", "w") as case:
     print("report-time 18:00\ngrace-minutes 30", file=case)
     for friday in reversed(fridays):
         named, monday = date.fromordinal(friday), date.fromordinal(friday + 3)
-        for ruling in f"restore {named}", f"excuse {named}", "credit 1":
+        for ruling in f"report {named} 21:00", f"restore {named}", f"excuse {named}", "credit 1":
             print("order", monday, ruling, file=case)
 
 with open("expected_ordered", "w") as expected:
@@ -46,7 +46,15 @@ sed -n 4,6p out | diff expected -
 "$PROGRAM" --calendar calendar --as-of 9999-12-31T00:00 ordered > out
 sed -n 4,6p out | diff expected_ordered -
 [ "$(grep -c '^Order of' out)" -eq "$(grep -c '^order' ordered)" ]
-[ "$(grep -c ', applied$' out)" -eq "$(grep -c ' restored ' out)" ]
+restored=$(grep -c ' restored ' out)
+[ "$(grep -c ', applied$' out)" -eq $((2 * restored)) ]
+[ "$(grep -c ' 21:00, applied$' out)" -eq "$restored" ]
+
+# Each check-in is now late by the case's time, and on time by its weekend's order.
+sed 's/^in \(.*\) 18:00$/in \1 21:30\norder \1 report \1 21:00/' longest > retimed
+"$PROGRAM" --calendar calendar --as-of 9999-12-31T00:00 retimed > out
+sed -n 4,6p out | diff expected -
+[ "$(grep -c ', no effect$' out)" -eq "$(wc -l < calendar)" ]
 
 # One more closed weekend is one too many.
 echo 'closure 9999-12-26' >> calendar
