@@ -46,11 +46,34 @@ pub fn rulings_in_force(orders: [Order], today: DayNumber) -> Set<Ruling> {
   Set.of(orders.filter(order => order.is_in_force(today)).map(order => order.ruling))
 }
 
-// The check-in times that the report orders in force have set. A case file can't have two for one
-// weekend. From any other caller, the later time counts, so that their order doesn't matter.
+// The check-in time that's ordered for this weekend. A case file can't have two. From any other
+// caller, the later time counts, so that their order doesn't matter.
+pub spec fn time_ordered(weekend: Weekend, orders: [Order], today: Int) -> MinuteOfDay? {
+  claim if result is some(latest) { is_ordered(:report(weekend, latest), orders, today) }
+  claim every order in orders {
+    if order.ruling is :report(named, minute) and named == weekend and order.date <= today {
+      result is some(latest) and minute <= latest
+    }
+  }
+
+  last = try orders.last()
+  others = time_ordered(weekend, orders[..orders.size - 1], today)
+  if last.ruling is :report(named, minute) and named == weekend and last.date <= today {
+    if others is some(other) and other > minute { other } else { minute }
+  } else {
+    others
+  }
+}
+
 pub fn check_in_times(orders: [Order], today: DayNumber) -> Map<Weekend, MinuteOfDay> {
+  claim every named: Weekend { result.get(named) == time_ordered(named, orders, today) }
+
   var times = Map<Weekend, MinuteOfDay>()
-  for order in orders {
+  for done, order in orders {
+    invariant every named: Weekend {
+      times.get(named) == time_ordered(named, orders[..done], today)
+    }
+
     if order.ruling is :report(weekend, minute) and order.is_in_force(today) {
       times[weekend] = max(minute, times.get(weekend) else minute)
     }

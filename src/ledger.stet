@@ -4,7 +4,7 @@ part ledger_orders
 import time { DayNumber }
 import ./attendance { Attendance, Logbook, Reporting, judge }
 import ./court { Calendar, Closure, Court }
-import ./court_orders { Order, Ruling, credit_counted, days_given, is_ordered }
+import ./court_orders { Order, Ruling, credit_counted, days_given, is_ordered, time_ordered }
 import ./weekends { Days, MinuteOfDay, Weekend }
 
 pub data Sentence { days: Days, days_per_block: Days, start: Weekend, reporting: Reporting }
@@ -56,7 +56,9 @@ pub type Ledger {
 
 spec fn is_postponed(block: Block) -> Bool { block.status is :postponed(_) }
 
-spec fn is_earning(block: Block) -> Bool { block.status is :open(:served) | :restored }
+spec fn gives_days(status: Status) -> Bool { status is :open(:served) | :restored }
+
+spec fn is_earning(block: Block) -> Bool { gives_days(block.status) }
 
 spec fn is_earning_or_ahead(block: Block) -> Bool { is_usable(block.status) }
 
@@ -75,13 +77,15 @@ spec fn is_usable(status: Status) -> Bool {
 }
 
 // An open weekend is judged by its own week's entries, and the orders in force that name it.
-spec fn status_if_open(
+spec fn status_at(
+  check_in: MinuteOfDay,
   weekend: Weekend,
   sentence: Sentence,
   logbook: Logbook,
   orders: [Order],
 ) -> Status {
-  seen = judge(weekend, sentence.reporting, logbook.week(weekend), logbook.now)
+  reporting = Reporting { time: check_in, grace: sentence.reporting.grace }
+  seen = judge(weekend, reporting, logbook.week(weekend), logbook.now)
   has_excuse = is_ordered(:excuse(weekend), orders, logbook.now.day)
   has_restore = is_ordered(:restore(weekend), orders, logbook.now.day)
   if has_restore and seen is not (:served | :in_custody | :scheduled) { return :restored }
@@ -89,11 +93,38 @@ spec fn status_if_open(
   :open(seen)
 }
 
+// The ordered time that an open weekend is judged by. It has none if that would cost its days.
+spec fn time_if_open(
+  weekend: Weekend,
+  sentence: Sentence,
+  logbook: Logbook,
+  orders: [Order],
+) -> MinuteOfDay? {
+  ordered = try time_ordered(weekend, orders, logbook.now.day)
+  had_days = gives_days(status_at(sentence.reporting.time, weekend, sentence, logbook, orders))
+  keeps_days = gives_days(status_at(ordered, weekend, sentence, logbook, orders))
+  if keeps_days or not had_days { ordered } else { none }
+}
+
+spec fn status_if_open(
+  weekend: Weekend,
+  sentence: Sentence,
+  logbook: Logbook,
+  orders: [Order],
+) -> Status {
+  check_in = time_if_open(weekend, sentence, logbook, orders) else sentence.reporting.time
+  status_at(check_in, weekend, sentence, logbook, orders)
+}
+
+spec fn is_judged(block: Block, sentence: Sentence, logbook: Logbook, orders: [Order]) -> Bool {
+  if is_postponed(block) { return block.ordered_time is none }
+  block.status == status_if_open(block.weekend, sentence, logbook, orders)
+    and block.ordered_time == time_if_open(block.weekend, sentence, logbook, orders)
+}
+
 spec fn is_judged_by(tally: Ledger, logbook: Logbook) -> Bool {
-  tally.today == logbook.now.day and every block in tally.blocks {
-    is_postponed(block)
-      or block.status == status_if_open(block.weekend, tally.sentence, logbook, tally.orders)
-  }
+  tally.today == logbook.now.day
+    and every block in tally.blocks { is_judged(block, tally.sentence, logbook, tally.orders) }
 }
 
 // The sentence wouldn't be over by the end of the year 9999.
@@ -199,11 +230,7 @@ pub fn Ledger.tally(
       blocks[at].weekend.friday == sentence.start.friday + 7 * at
     }
 
-    invariant every block in blocks {
-      is_postponed(block)
-        or block.status == status_if_open(block.weekend, sentence, logbook, orders)
-    }
-
+    invariant every block in blocks { is_judged(block, sentence, logbook, orders) }
     invariant every block in blocks { fits_date(block, today) }
     invariant 0 < days_to_plan <= sentence.days - days_served
     invariant Court.closures.calls.map(call => call.args.weekend)
@@ -302,6 +329,8 @@ fn Ledger.shows(self, weekend: Weekend, status: Status) -> Bool {
 
 // Whether this weekend is in the table, and was judged by an order for this time.
 fn Ledger.used_time(self, weekend: Weekend, minute: MinuteOfDay) -> Bool {
+  claim result == any block in @blocks { block.weekend == weekend and block.ordered_time == minute }
+
   @block_of(weekend) is some(block) and block.ordered_time == minute
 }
 
@@ -317,12 +346,13 @@ spec fn is_outcome(outcome: Outcome, order: Order, given_before: Int, tally: Led
       and counted == min(days, max(tally.sentence.days - given_before, 0))
   }
 
-  gave_status = any block in tally.blocks {
+  is_applied = any block in tally.blocks {
     (order.ruling == :excuse(block.weekend) and block.status is :excused)
       or (order.ruling == :restore(block.weekend) and block.status is :restored)
+      or (block.ordered_time is some(minute) and order.ruling == :report(block.weekend, minute))
   }
 
-  if gave_status { outcome is :applied } else { outcome is :no_effect }
+  if is_applied { outcome is :applied } else { outcome is :no_effect }
 }
 
 // Returns every order with what it did, earliest first.

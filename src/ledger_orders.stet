@@ -30,6 +30,14 @@ pub proof fn order_never_lowers_days_served(
     // later weekend can have earned anything yet.
     prove any block in after.blocks { is_earning_or_ahead(block) and not is_earning(block) }
 
+    prove every block in before.blocks {
+      if is_earning(block) {
+        gives_days(status_if_open(block.weekend, after.sentence, logbook, after.orders))
+      }
+    } by {
+      still_earns(block.weekend, after.sentence, logbook, before.orders, after.orders)
+    }
+
     prove every at in 0..before.blocks.size {
       if is_earning(before.blocks[at]) { at < after.blocks.size and is_earning(after.blocks[at]) }
     }
@@ -86,6 +94,41 @@ proof fn only_adds(before: [Order], after: [Order], added: Order, today: Int) {
   claim every ruling: Ruling {
     is_ordered(ruling, after, today)
       == (is_ordered(ruling, before, today) or (added.ruling == ruling and added.date <= today))
+  }
+}
+
+// More orders never cost an open weekend its days.
+proof fn still_earns(
+  weekend: Weekend,
+  sentence: Sentence,
+  logbook: Logbook,
+  before: [Order],
+  after: [Order],
+) {
+  require every order in before { after.has(order) }
+
+  claim if gives_days(status_if_open(weekend, sentence, logbook, before)) {
+    gives_days(status_if_open(weekend, sentence, logbook, after))
+  }
+
+  if time_ordered(weekend, before, logbook.now.day) is some(earlier)
+      and time_ordered(weekend, after, logbook.now.day) is some(later) {
+    later_time_costs_nothing(earlier, later, weekend, sentence, logbook, after)
+  }
+}
+
+proof fn later_time_costs_nothing(
+  earlier: MinuteOfDay,
+  later: MinuteOfDay,
+  weekend: Weekend,
+  sentence: Sentence,
+  logbook: Logbook,
+  orders: [Order],
+) {
+  require earlier <= later
+
+  claim if gives_days(status_at(earlier, weekend, sentence, logbook, orders)) {
+    gives_days(status_at(later, weekend, sentence, logbook, orders))
   }
 }
 
