@@ -80,6 +80,44 @@ pub proof fn order_changes_nothing_early(
   }
 }
 
+// A report order sets the check-in time of the weekend that it names, and of no other.
+pub proof fn report_order_sets_one_weekend(
+  before: Ledger,
+  after: Ledger,
+  added: Order,
+  logbook: Logbook,
+  named: Weekend,
+  minute: MinuteOfDay,
+) {
+  require is_order_added(before, after, added, logbook), added.ruling == :report(named, minute)
+
+  claim every at in 0..min(before.blocks.size, after.blocks.size) {
+    if after.blocks[at].weekend != named and not is_postponed(after.blocks[at]) {
+      after.blocks[at].status == before.blocks[at].status
+        and after.blocks[at].ordered_time == before.blocks[at].ordered_time
+    }
+  }
+
+  // Its own weekend is judged by its time, unless that's earlier than the case's and the block was
+  // served.
+  spec is_only_one = time_ordered(named, before.orders, logbook.now.day) is none
+  claim every block in after.blocks {
+    if block.weekend == named
+        and not is_postponed(block)
+        and added.date <= after.today
+        and is_only_one {
+      block.ordered_time == minute
+        or (minute < after.sentence.reporting.time and block.status is :open(:served))
+    }
+  }
+
+  only_adds(before.orders, after.orders, added, logbook.now.day)
+  usual = after.sentence.reporting.time
+  if usual <= minute {
+    later_time_costs_nothing(usual, minute, named, after.sentence, logbook, after.orders)
+  }
+}
+
 spec fn is_same_row(a: Block, b: Block) -> Bool {
   a.weekend == b.weekend
     and a.earned == b.earned
