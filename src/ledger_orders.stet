@@ -24,7 +24,6 @@ pub proof fn order_never_lowers_days_served(
 
   claim after.days_served >= before.days_served
 
-  only_adds(before.orders, after.orders, added, logbook.now.day)
   if after.days_served < after.sentence.days {
     // An order can shorten the table. But an unfinished one has a block that's still ahead, and no
     // later weekend can have earned anything yet.
