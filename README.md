@@ -49,17 +49,27 @@ and changes nothing: `credit 2 weeks` gives two days.
     order 2027-01-04 credit 3 Held on arrest
     order 2027-01-12 excuse 2027-01-15 Surgery
     order 2027-01-19 restore 2027-01-15
+    order 2027-01-26 report 2027-01-29 21:00 Late shift
 
 - **credit** gives whole days, at least 1. Credits count before any block, earliest first, up to the
   sentence. The blocks cover only the rest, so weekends that are no longer needed leave the table.
 - **excuse** names a Friday. If that block would be scheduled or forfeited, it's excused.
 - **restore** names a Friday, and has to be dated after its Sunday. If that block would be forfeited
   or have no release logged, it's restored. A restore outranks an excuse.
+- **report** names a Friday and a check-in time on the 24-hour clock (in `09:00 pm`, the `pm` is only
+  a reason). That one block is judged by this time in place of the case's, with the same grace, so here
+  21:30 is on time and 21:31 is late. An excuse or a restore then acts on the status that results. It
+  may be dated before, during or after its weekend.
+
+**No order lowers days served.** So if a block is served by the case's time, and an earlier ordered
+time would leave it with no days, it stays served and the order has `no effect`. Until its release is
+logged, such a block goes by the ordered time, and may show as forfeited.
 
 A closed weekend stays postponed, whatever is ordered. A case is refused for a second credit with the
-same date, or a second excuse or a second restore of the same Friday. Each order is listed under the
-table. A credit is `counted N`, and an excuse or a restore is `applied` if it gave a row its status,
-and otherwise has `no effect`. One that's dated after the report's day is `not yet in force`.
+same date, or a second excuse, restore or report order for the same Friday. Each order is listed under
+the table. A credit is `counted N`. An excuse or a restore is `applied` if it gave a row its status,
+and a report order if a row was judged by its time, whatever the status. Otherwise they have
+`no effect`. An order that's dated after the report's day is `not yet in force`.
 
 **Where the log can't show what happened, the remedy is an order.** Someone who's held for more than
 a week, for example, earns nothing by the log, and needs a restore for each of those weekends.
@@ -96,6 +106,9 @@ short, a closed weekend shows as forfeited.
   check-in costs no other block. It's served just when the first release after a timely check-in is
   on Sunday to Thursday, even if there's another check-in between them. A check-in and a release in
   the same minute are read as NOTES.md says. It's excused or restored just as described above.
+- A block is judged by the case's check-in time unless a report order in force names its weekend. It's
+  then judged by the order's, unless that's earlier and would cost a served block its days. Adding a
+  report order changes the time and status of no other weekend that stays in the table.
 - No block is forfeited until its grace time is over, and none earns days before its Sunday.
 - A block is postponed, and so neither forfeited nor counted, just when the calendar answers with a
   closure for its weekend. It's then due on the next open weekend. No weekend is skipped.
@@ -118,15 +131,16 @@ asked about. If one doesn't, the program stops. This can't see a closure that's 
 **Only tested:**
 - That the Go module finds every closure. So "the finish is never on a closed weekend" is proved of
   the calendar's answers, and tested of its file.
-- Reading dates and the two kinds of file. That includes refusing a repeated order or an early
-  restore. It also includes refusing a range in a calendar's reason, which goes by the spellings in
-  NOTES.md, and can't know every way to say it in words.
+- Reading dates and the two kinds of file. That includes refusing a malformed or repeated order, or an
+  early restore. It also includes refusing a range in a calendar's reason, which goes by the spellings
+  in NOTES.md, and can't know every way to say it in words.
 - How orders with the same date are sorted.
 - Reading the options, passing what was read to the proved code, printing the report, and the exit
   codes.
 
 Some tests compare the whole command, with the real calendar, against a simple model. They draw ranges
 and yearly holidays on past and future weekends, any grace time, orders, and reports made during a
-weekend. Others try every small log, every set of orders on two weekends, every yearly holiday on
-every weekday, every kind of line end, and many ways to write a range. A script runs a sentence that
-lasts from the year 1 to 9999, with no orders and with three for each weekend.
+weekend. Others try every small log, every set of credit, excuse and restore on two weekends, earlier
+and later report orders on every kind of weekend, every yearly holiday on every weekday, every kind of
+line end, and many ways to write a range. A script runs a sentence that lasts from the year 1 to 9999,
+with no orders and with up to four for each weekend.
