@@ -96,47 +96,58 @@ short, a closed weekend shows as forfeited.
 | in custody, scheduled | Under way, or still ahead. The projection supposes that these will be served. |
 
 ## What's proved, and what isn't
-**Proved,** for any sentence, log and orders, and whatever the calendar answers:
-- Days served are the credit counted plus the table's days. They never exceed the sentence, and days
-  served and days left add up to it. None are left just when no block is under way or still ahead.
-- The credit counted is all that's in force, up to the sentence.
+**Proved,** for any sentence, log and orders. The proofs are about working out the figures. They take
+the calendar's answers, the time and what was read from the case as given, and stop short of printing.
+
+*Days*
+- Days served are the credit counted plus the table's days, and never exceed the sentence. Days served
+  and days left add up to it.
+- Days are left just when some block is under way or still ahead.
+- All credit in force counts, up to the sentence.
 - Each served or restored block earns a whole block's days, except that the sentence's last earns only
   what's left. No other block earns any.
-- An open weekend is judged by its own week's entries and the orders in force that name it, so a late
-  check-in costs no other block. It's served just when the first release after a timely check-in is
-  on Sunday to Thursday, even if there's another check-in between them. A check-in and a release in
-  the same minute are read as NOTES.md says. It's excused or restored just as described above.
-- A block is judged by the case's check-in time unless a report order in force names its weekend. It's
-  then judged by the order's, unless that's earlier and would cost a served block its days. Adding a
-  report order changes the time and status of no other weekend that stays in the table.
-- No block is forfeited until its grace time is over, and none earns days before its Sunday.
-- A block is postponed, and so neither forfeited nor counted, just when the calendar answers with a
-  closure for its weekend. It's then due on the next open weekend. No weekend is skipped.
-- The last weekend is one for which the calendar gave no closure, and it's the first by which the
-  credit and the blocks that are served, restored, under way or still ahead cover the sentence. There
-  is none just when credit covers it all. A sentence is refused as too long only if the credit and
-  all such blocks up to the end of the year 9999 are too few.
-- Adding an order never lowers days served. Before its date, it changes no total, and no block's
-  status or days. Both are about a case that's reported with and without the order, and not refused.
-- Each order is listed once, by date, with the outcome described above. What the credits are listed
-  as counting adds up to the credit in the days served.
-- A run loads the calendar at most once.
 
-All but the last of those are about the figures, from when the files have been read until the report
-is printed. They take the calendar at its word.
+*Each weekend*
+- An open weekend is judged only by its own week's entries and the orders in force that name it. So a
+  late check-in costs no other block.
+- It's served just when the person checks in on time, and their next release is on that Sunday to
+  Thursday. A second check-in between the two changes nothing. NOTES.md says how a check-in and a
+  release in the same minute are read.
+- "On time" goes by the case's check-in time, or by a report order in force for that weekend. But an
+  earlier ordered time is ignored if it would cost a served block its days.
+- No block is forfeited until the grace after that time is over, and none earns days before its Sunday.
+- A block is postponed just when the calendar gives a closure for its weekend. It's then neither
+  forfeited nor counted, and is due on the next open weekend. The table skips no weekend.
+
+*The finish*
+- The last weekend is an open one. It's the earliest that finishes the sentence, if each block that's
+  under way or still ahead is served. There's no last weekend just when credit covers the sentence.
+- A sentence is refused as too long only if it can't be finished by the end of the year 9999.
+
+*Orders*
+- A block is excused or restored just as described above.
+- A report order changes the time and status of no other weekend, though the table may grow or shrink.
+- Adding an order never lowers days served. In a report from before its date, it changes no total, and
+  no block's status or days. Neither rule covers an order that gets the case refused.
+- Each order is listed once, by date, with the outcome described above. The credits' `counted` figures
+  add up to the credit in the days served.
+
+It's also proved that a run loads the calendar at most once.
 
 **Checked on every call:** each closure that the calendar returns lies within the weekend that was
 asked about. If one doesn't, the program stops. This can't see a closure that's left out.
 
 **Only tested:**
-- That the Go module finds every closure. So "the finish is never on a closed weekend" is proved of
-  the calendar's answers, and tested of its file.
-- Reading dates and the two kinds of file. That includes refusing a malformed or repeated order, or an
-  early restore. It also includes refusing a range in a calendar's reason, which goes by the spellings
-  in NOTES.md, and can't know every way to say it in words.
-- How orders with the same date are sorted.
-- Reading the options, passing what was read to the proved code, printing the report, and the exit
-  codes.
+- That the Go module finds every closure in the calendar's file. Above, "open" means that it found none.
+- Reading dates and the two kinds of file, and refusing a malformed or repeated order, or an early
+  restore.
+- Refusing a range in a calendar's reason. **Don't rely on this.** It misses some ranges, such as
+  `Repairs to the 24th inclusive`, and then only the line's own date is closed (see REVIEWS.md).
+- Reading the options, finding the local time when there's no `--as-of`, and passing what was read to
+  the proved code.
+- Printing the report, which includes the rows' details, the "Not counted" lines, and the sorting of
+  orders with the same date.
+- The exit codes.
 
 Some tests compare the whole command, with the real calendar, against a simple model. They draw ranges
 and yearly holidays on past and future weekends, any grace time, orders, and reports made during a
