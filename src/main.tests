@@ -632,6 +632,71 @@ test "a report order needs a Friday and a time" with scenarios {
   })
 }
 
+const unquoted_reason =
+  "the reason may name more days: write a range, as in 2027-02-01..2027-02-14, "
+    + "or quote the reason, as in \"COVID-19\""
+
+test "a calendar is refused at a reason that may name more days" with scenarios {
+  with_tool(() => {
+    write_case("dana.txt", 6, served_weekend)
+    command = "--calendar court --as-of 2027-02-01T09:00 dana.txt"
+    christmas = "holiday 12-25 Christmas Day\n"
+    write_file("court", "{christmas}closure 2027-01-20 Repairs Wed Jan 20 - Sun Jan 24\n")
+    expect run_command(command) == refused(2, "court: line 2: {unquoted_reason}")
+
+    holidays = "{christmas}holiday 2027-03-26 Good Friday\n"
+    write_file("court", "{holidays}closure 2027-01-20 Repairs to this Sunday\n")
+    expect run_command(command) == refused(2, "court: line 3: {unquoted_reason}")
+  })
+}
+
+test "a plain or quoted reason is shown as it's written" with scenarios {
+  with_tool(() => {
+    write_file(
+      "court",
+      """
+        closure 2027-07-16 "Power off 9.00-17.00"
+        holiday 07-25 Emmett Till Day
+        closure 2027-07-28..2027-07-31 "Order of 2027-06-15"
+        closure 2027-08-07 Sunken floor
+
+        """,
+    )
+
+    write_file(
+      "eli.txt",
+      """
+        sentence-days 4
+        block-days 2
+        start 2027-07-09
+        report-time 18:00
+        grace-minutes 30
+        in 2027-07-09 17:55
+        out 2027-07-11 18:00
+
+        """,
+    )
+
+    expect run_command("--calendar court --as-of 2027-07-12T09:00 eli.txt") == printed("""
+      eli.txt, as of 2027-07-12 09:00
+      Sentence:      4 days, 2 for each block
+      Check-in:      Friday 18:00, with 30 minutes of grace
+      Days served:   2
+      Days left:     2
+      Last weekend:  2027-08-13 to 2027-08-15 (projected)
+
+      Friday      Status                   Days  Details
+      2027-07-09  served                      2  in Fri 17:55, out Sun 18:00
+      2027-07-16  postponed to 2027-08-13     0  closure: "Power off 9.00-17.00"
+      2027-07-23  postponed to 2027-08-13     0  holiday: Emmett Till Day
+      2027-07-30  postponed to 2027-08-13     0  closure: "Order of 2027-06-15"
+      2027-08-06  postponed to 2027-08-13     0  closure: Sunken floor
+      2027-08-13  scheduled                   0
+
+      """)
+  })
+}
+
 // Runs the command on a world, and returns its report with single spaces between the words.
 // `line_end` is what follows each line of both files.
 fn reported(world: World, now: Int, line_end: Str = "\n", orders: [Decree] = []) -> List<Text> {
