@@ -2,7 +2,8 @@
 import sim
 import tasks
 import time { Date }
-import ./helpers { day, line_ends, on_one_line, weekend }
+import unicode
+import ./helpers { day, line_ends, on_one_line, weekend, with_capitals }
 
 fn closed(kind: Kind, first: Str, last: Str, reason: Str) -> Closure {
   Closure { kind, first: day(first), last: day(last), reason }
@@ -206,6 +207,72 @@ test "a reason may have numbers and dashes that name no other day" {
   )
   expect Calendar.load("closure 2027-01-08 {reason}").closures(weekend("2027-01-08"))
     == [closed(:closure, "2027-01-08", "2027-01-08", reason)]
+}
+
+// What a word does to a reason that isn't quoted.
+pub type Sort = plain | needs_quotes | needs_quotes_in_closure
+
+// Many of the plain words hold, or are close to, one that needs quotes.
+fn Sort.words(self) -> List<Text> {
+  match self {
+    :plain => months + [
+      "to", "and", "till", "thru", "Untilled", "Breakthrough", "throughout", "Sunken", "Sundays",
+      "Tues", "Weds", "Frid", "Fr", "Monitor", "Satō", "Ämon", "Día", "útil", "日曜日",
+    ]
+    :needs_quotes => ["until", "through", "0", "9", "24th", "B2", "２４", "٢٤"]
+    :needs_quotes_in_closure => weekdays + weekdays.map(name => "{name[..3]}")
+  }
+}
+
+pub data Word { sort: Sort, choice: u8, capitals: u16, gap: Char }
+
+// The word, with the drawn capitals, and then some character that's no letter or digit.
+fn Word.written(self) -> Text {
+  words = @sort.words()
+  word = with_capitals(words[Int(@choice) % words.size], @capitals)
+  is_gap = not unicode.is_letter(@gap) and not unicode.is_digit(@gap)
+  on_one_line(if is_gap { "{word}{@gap}" } else { "{word} " })
+}
+
+type Words = List<Word> where it.size <= 4
+
+fn reason_shown(kind: Kind, dates: Str, reason: Str) -> Text {
+  Calendar.load("{kind.name} {dates} {reason}").closures(weekend("2027-01-08"))[0].reason
+}
+
+test "a reason needs quotes just when one of its words does" (kind: Kind, words: Words) {
+  reason = unicode.trim(words.map(word => word.written()).join(""))
+  needs_quotes = words.any(word => {
+    word.sort is :needs_quotes or (word.sort is :needs_quotes_in_closure and kind is :closure)
+  })
+
+  for dates in ["2027-01-08", "01-08", "2027-01-01..2027-01-08"] {
+    expect reason_shown(kind, dates, "\"{reason}\"") == "\"{reason}\""
+    if needs_quotes {
+      for unquoted in ["{reason}", "\"{reason}.", "{reason}\"", "\"Roof\" {reason}."] {
+        expect reason_shown(kind, dates, unquoted) fails InvalidCalendar { line: 1, .. }
+      }
+    } else {
+      expect reason_shown(kind, dates, reason) == reason
+    }
+  }
+}
+
+test "each word is refused or allowed by itself" {
+  (sort, kind) = (each(Sort.all), each(Kind.all))
+  is_allowed = sort is :plain or (sort is :needs_quotes_in_closure and kind is :holiday)
+  for word in sort.words() {
+    if is_allowed {
+      expect reason_shown(kind, "01-08", word) == word
+    } else {
+      expect reason_shown(kind, "01-08", word) fails InvalidCalendar { line: 1, .. }
+    }
+  }
+}
+
+test "any reason in quotes is allowed, and kept as it's written" (kind: Kind, text: Text) {
+  reason = "\"{on_one_line(text)}\""
+  expect reason_shown(kind, "2027-01-08", reason) == reason
 }
 
 type Offset = Int where -10 <= it <= 10

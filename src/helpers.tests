@@ -1,5 +1,6 @@
 // Short ways for tests to write dates, times, log entries, orders and lines.
 import time { DayNumber }
+import unicode
 import ./attendance { Entry }
 import ./court_orders { Order }
 import ./weekends { Days, WallTime, Weekend }
@@ -49,4 +50,15 @@ pub fn on_one_line(text: Str) -> Text {
   var line: Text = text
   for end in line_ends { line = line.replace(end, " ") }
   line
+}
+
+// Each bit of the pattern says whether one character is a capital.
+pub fn with_capitals(text: Str, pattern: u16) -> Text {
+  var written = ""
+  for at, c in text.char_list() {
+    is_capital = ((pattern >> (at % 16)) & 1) == 1
+    written.push_char(if is_capital { unicode.upper_char(c) } else { unicode.lower_char(c) })
+  }
+
+  written
 }
