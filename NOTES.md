@@ -73,14 +73,7 @@ Each has the answer that the program gives today.
 - Someone who was held on a closed weekend earns nothing for it. The report shows their check-in
   beside the postponed block, so that the clerk can take it up with the court.
 - A closure with no end yet needs a guessed one. With `..9999-12-31`, every unfinished case is refused.
-- A range in a calendar's reason is refused, and isn't read as one day. So a reason can't have:
-  - a date in figures (`2027-01-24`, `1/24/27`, `01-24`, and so `cells 10-12` too)
-  - `through` or `until`, except in `walk-through`
-  - `to` or `and` before a day or a month (`to Jan 24`, `to the 24th`, and so `moved to Friday` too),
-    except in `due to`
-  - two days with a dash between them (`Jan 8-24`, `Thu-Sun`)
-  - at its start, `to`, `and` or a dash before a number or a day (`to 24`, `- Jan 24`)
-- Any other reason is allowed, so `for two weeks` and `reopens Jan 25` each close one day.
+- In a reason, the letters and digits of every script count, so `２４` needs quotes and `Satō` doesn't.
 
 **The rest**
 - The last block earns only what's left of the sentence, but is still a whole weekend.

@@ -75,8 +75,11 @@ and a report order if a row was judged by its time, whatever the status. Otherwi
 a week, for example, earns nothing by the log, and needs a restore for each of those weekends.
 
 **The calendar** has a holiday or a closure on each line, with an optional reason. A range has no
-spaces. **Only the date or range closes the jail,** whatever the reason says. A reason that looks
-like a range, as in `closure 2027-01-20 Repairs to Jan 26`, is refused, but `Repairs, all week` isn't.
+spaces. A reason has to be in double quotes if it has a digit, the word `until` or `through`, or, in a
+closure, a weekday's name (whole, or its first three letters). Words are runs of letters, and capitals
+don't matter. Otherwise the calendar is refused at that line. A reason that begins and ends with `"` is
+always allowed, and is shown as written. **Only the dates close the jail,** whatever the reason says,
+so `closure 2027-01-20 Repairs, all week` and `closure 2027-01-20 "Repairs to Jan 26"` each close one day.
 **Any date that the calendar doesn't list is taken as open.** So if it's empty, out of date or cut
 short, a closed weekend shows as forfeited.
 
@@ -84,6 +87,7 @@ short, a closed weekend shows as forfeited.
     holiday  12-25                   Christmas Day
     holiday  2027-03-26              Good Friday
     closure  2027-01-20..2027-01-26  Boiler repairs
+    closure  2027-03-05              "COVID-19"
 
 | Status | Means |
 |-|-|
@@ -141,8 +145,7 @@ asked about. If one doesn't, the program stops. This can't see a closure that's 
 - That the Go module finds every closure in the calendar's file. Above, "open" means that it found none.
 - Reading dates and the two kinds of file, and refusing a malformed or repeated order, or an early
   restore.
-- Refusing a range in a calendar's reason. **Don't rely on this.** It misses some ranges, such as
-  `Repairs to the 24th inclusive`, and then only the line's own date is closed (see REVIEWS.md).
+- Refusing a calendar's reason that needs quotes.
 - Reading the options, finding the local time when there's no `--as-of`, and passing what was read to
   the proved code.
 - Printing the report, which includes the rows' details, the "Not counted" lines, and the sorting of

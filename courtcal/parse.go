@@ -26,7 +26,8 @@ var (
 	errKind      = errors.New(`expected "holiday" or "closure"`)
 	errDates     = errors.New("expected a date, as in 2027-03-26, 2027-02-01..2027-02-14 or 12-25")
 	errBackwards = errors.New("the last day is before the first")
-	errLooseDate = errors.New("a reason can't name more days: write a range as 2027-02-01..2027-02-14")
+	errUnquoted  = errors.New("the reason may name more days: write a range, as in " +
+		`2027-02-01..2027-02-14, or quote the reason, as in "COVID-19"`)
 )
 
 // Parse reads a calendar. Apart from blank lines and those that start with #, each line has a kind,
@@ -35,6 +36,7 @@ var (
 //	holiday 12-25 Christmas Day
 //	holiday 2027-03-26 Good Friday
 //	closure 2027-02-01..2027-02-14 Roof repairs
+//	closure 2027-03-05 "COVID-19"
 func Parse(text string) (*Calendar, error) {
 	calendar := &Calendar{}
 	for index, line := range lineEnd.Split(strings.TrimPrefix(text, "\uFEFF"), -1) {
@@ -57,8 +59,8 @@ func (c *Calendar) add(line string) error {
 	}
 
 	dates, reason := cutWord(rest)
-	if namesMoreDays(reason) {
-		return errLooseDate
+	if needsQuotes(kind, reason) {
+		return errUnquoted
 	}
 
 	if date, err := time.Parse("01-02", dates); err == nil {

@@ -10,8 +10,8 @@ fn closed(kind: Kind, first: Str, last: Str, reason: Str) -> Closure {
 }
 
 test "one calendar answers for many weekends, with just the days of each" {
-  calendar = Calendar.load("closure 2027-01-10..2027-01-22 Roof repairs, wing #2")
-  reason = "Roof repairs, wing #2"
+  reason = "Roof repairs, wing #B"
+  calendar = Calendar.load("closure 2027-01-10..2027-01-22 {reason}")
   expect calendar.closures(weekend("2027-01-01")) == []
   expect calendar.closures(weekend("2027-01-08"))
     == [closed(:closure, "2027-01-10", "2027-01-10", reason)]
@@ -74,8 +74,9 @@ test "a second date is refused, whatever stands around it" {
   }
 }
 
-test "no text hides a second date" (before: Text, last: DayNumber, after: Text) {
-  reason = on_one_line("{before}{weekends.day_text(last)}{after}")
+test "no text but quotes hides a second date" (before: Text, last: DayNumber, after: Text) {
+  reason = unicode.trim(on_one_line("{before}{weekends.day_text(last)}{after}"))
+  if reason.starts_with("\"") and reason.ends_with("\"") { return }
   expect Calendar.load("closure 2027-01-08 {reason}") fails InvalidCalendar { line: 1, .. }
 }
 
@@ -100,7 +101,6 @@ test "a range whose end is cut short, or in words, is refused" {
     "through next week",
     "(until further notice)",
     "_until further notice_",
-    "Till the roof is done",
   )
   expect Calendar.load("closure 2027-01-08 {rest}") fails InvalidCalendar { line: 1, .. }
 }
@@ -113,7 +113,8 @@ test "a range is refused after other words too" {
     "Roof repairs, 8-24 January",
     "Roof repairs until further notice",
     "Roof repairs through January",
-    "Roof repairs to the end of January",
+    "Repairs to the 24th inclusive",
+    "Repairs Weds-Sun",
   )
   expect Calendar.load("closure 2027-01-08 {reason}") fails InvalidCalendar { line: 1, .. }
 }
@@ -186,27 +187,41 @@ test "a line that gives a range never leaves its last day open" (
   expect lines.filter(line => leaves_open(line, last)) == []
 }
 
-test "a reason may have numbers and dashes that name no other day" {
+test "any other reason closes just its line's dates, whatever it means" {
   reason = each(
     "to repair the roof",
     "- Christmas Day",
     "- May Day",
     "- Monitor upgrade",
+    "Tilling the yard",
+    "Washington's and Lincoln's Birthdays",
+    "Till the roof is done",
+    "Roof repairs to the end of January",
+    "\"Roof repairs through 2027-01-24\"",
+  )
+  calendar = Calendar.load("closure 2027-01-08 {reason}")
+  expect calendar.closures(weekend("2027-01-08"))
+    == [closed(:closure, "2027-01-08", "2027-01-08", reason)]
+  expect calendar.closures(weekend("2027-01-15")) == []
+}
+
+test "a reason that names no other day may still need quotes" {
+  reason = each(
+    "COVID-19",
     "4th of July",
     "9/11 memorial",
     "Order 2011-12, rule 4.2.1",
     "Cells 40-48",
-    "Tilling the yard",
     "Walk-through",
     "Due to Thursday's storm",
     "Repairs to the 2nd and 3rd floors",
     "Repairs to cells 40 to 48",
     "Good Friday - March 26",
     "Independence Day, July 4, 1776",
-    "Washington's and Lincoln's Birthdays",
   )
-  expect Calendar.load("closure 2027-01-08 {reason}").closures(weekend("2027-01-08"))
-    == [closed(:closure, "2027-01-08", "2027-01-08", reason)]
+  expect Calendar.load("closure 2027-01-08 {reason}") fails InvalidCalendar { line: 1, .. }
+  expect Calendar.load("closure 2027-01-08 \"{reason}\"").closures(weekend("2027-01-08"))
+    == [closed(:closure, "2027-01-08", "2027-01-08", "\"{reason}\"")]
 }
 
 // What a word does to a reason that isn't quoted.
@@ -298,12 +313,11 @@ fn month_and_day(number: DayNumber) -> Text { weekends.day_text(number)["YYYY-".
 // The guard can't see a closure that's left out. In 28 years, each date falls on each weekday.
 test "every yearly holiday closes its own day of every weekend, and no other" {
   dates = List.filled_by(366, number => month_and_day(day("2028-01-01") + number))
-  calendar =
-    Calendar.load(dates.map(date => "holiday {date} Feast {date.replace("-", "")}").join("\n"))
+  calendar = Calendar.load(dates.map(date => "holiday {date} \"Feast {date}\"").join("\n"))
   start = weekend(each("1956-01-06", "2027-01-01", "2086-01-04")).friday
   for friday in start..start + 28 * 366 by 7 {
     expected = [friday, friday + 1, friday + 2].map(number => {
-      reason = "Feast {month_and_day(number).replace("-", "")}"
+      reason = "\"Feast {month_and_day(number)}\""
       Closure { kind: :holiday, first: number, last: number, reason }
     })
 

@@ -82,10 +82,9 @@ test "nothing is reported without a sound calendar" with scenarios {
       == refused(2, "court: line 2: the last day is before the first")
 
     // Read as one day, each of these would forfeit January 15 while the jail is shut.
-    message = "a reason can't name more days: write a range as 2027-02-01..2027-02-14"
     for rest in ["through 2027-01-24", "to 2027-01-24, roof"] {
       write_file("court", "closure 2027-01-08 {rest}\n")
-      expect run_command("{options} ann") == refused(2, "court: line 1: {message}")
+      expect run_command("{options} ann") == refused(2, "court: line 1: {unquoted_reason}")
     }
   })
 }

@@ -161,7 +161,7 @@ fn World.calendar(self) -> List<Closed> {
     for drawn in [shutdowns.0, shutdowns.1] {
       Shutdown { is_holiday, first, span } = drawn else continue
       kind = if is_holiday { "holiday" } else { "closure" }
-      lines.push(Closed { kind, first: 7 * week + first, span, reason: "Order {lines.size}" })
+      lines.push(Closed { kind, first: 7 * week + first, span, reason: "\"Order {lines.size}\"" })
     }
   }
 

@@ -144,7 +144,7 @@ test "a sentence that credit covers has no table, and needs none of its entries"
 
 test "a reason or a file's name can't send commands to the terminal" {
   orders = [credit("2027-02-01", 1, "\u{1b}[2J")]
-  text = reported(1, [], "2027-01-07 09:00", "holiday 01-08 \u{1b}[2J", "\u{1b}[2J", orders)
+  text = reported(1, [], "2027-01-07 09:00", "holiday 01-08 \"\u{1b}[2J\"", "\u{1b}[2J", orders)
   expect not text.has(0x1b) and text.count("[2J") == 3
 }
 
