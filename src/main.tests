@@ -696,6 +696,55 @@ test "a plain or quoted reason is shown as it's written" with scenarios {
   })
 }
 
+// Runs the command with the jail open until Christmas.
+fn run_all_open(now: Str, cases: Str) -> CommandResult {
+  write_file("court", "holiday 12-25 Christmas Day\n")
+  run_command("--calendar court --as-of {now} {cases}")
+}
+
+test "an order is refused if its reason begins with part of it" with scenarios {
+  with_tool(() => {
+    log = "in 2027-01-08 20:55\nout 2027-01-10 18:00\n"
+    write_case("pm.txt", 6, "order 2027-01-05 report 2027-01-08 09:00 PM late shift\n{log}")
+    write_case("dots.txt", 6, "order 2027-01-05 report 2027-01-08 09:00 p.m.\n")
+    write_case("weeks.txt", 6, "order 2027-01-04 credit 2 weeks\n")
+    write_case("month.txt", 6, "order 2027-01-04 credit 1 Month in treatment\n")
+    write_case("good.txt", 6, """
+      order 2027-01-04 credit 2 days held last week
+      order 2027-01-05 report 2027-01-08 21:00 Amended hours
+      order 2027-01-06 excuse 2027-01-15 PM surgery
+      {log}
+      """)
+
+    stderr = """
+      weekend-days: pm.txt: line 6: use the 24-hour clock, as in 21:00, and not am or pm
+      weekend-days: dots.txt: line 6: use the 24-hour clock, as in 21:00, and not am or pm
+      weekend-days: weeks.txt: line 6: use days for a credit, and not weeks or months
+      weekend-days: month.txt: line 6: use days for a credit, and not weeks or months
+
+      """
+    stdout = """
+      good.txt, as of 2027-01-11 09:00
+      Sentence:      6 days, 2 for each block
+      Check-in:      Friday 18:00, with 30 minutes of grace
+      Days served:   4 (2 by credit)
+      Days left:     2
+      Last weekend:  2027-01-22 to 2027-01-24 (projected)
+
+      Friday      Status     Days  Details
+      2027-01-08  served        2  in Fri 20:55, out Sun 18:00
+      2027-01-15  excused       0
+      2027-01-22  scheduled     0
+      Order of 2027-01-04: credit 2, counted 2 (days held last week)
+      Order of 2027-01-05: report 2027-01-08 21:00, applied (Amended hours)
+      Order of 2027-01-06: excuse 2027-01-15, applied (PM surgery)
+
+      """
+    expect run_all_open("2027-01-11T09:00", "pm.txt dots.txt weeks.txt month.txt good.txt")
+      == CommandResult { exit_code: 1, stdout, stderr }
+  })
+}
+
 // Runs the command on a world, and returns its report with single spaces between the words.
 // `line_end` is what follows each line of both files.
 fn reported(world: World, now: Int, line_end: Str = "\n", orders: [Decree] = []) -> List<Text> {
