@@ -1,4 +1,4 @@
-import ./helpers { check_in, credit, line_ends, on_one_line, release, weekend }
+import ./helpers { check_in, credit, line_ends, on_one_line, release, weekend, with_capitals }
 
 const terms =
   "sentence-days 10\nblock-days 2\nstart 2027-01-08\nreport-time 18:00\ngrace-minutes 30\n"
@@ -166,6 +166,46 @@ test "a restore has to be dated after its Sunday" {
   expect refusal("order {each("2027-01-04", "2027-01-08", "2027-01-10")} restore 2027-01-08")
     == "line 6: a restore has to be dated after its Sunday"
   expect refusal("order 2027-01-11 restore 2027-01-08") is none
+}
+
+// What a reason's first word would say about the order, if a person were reading it.
+pub type Unit = half_day | longer_than_days | nothing
+
+fn Unit.words(self) -> List<Text> {
+  match self {
+    :half_day => ["am", "pm"]
+    :longer_than_days => ["week", "weeks", "weekends", "weekly", "month", "months", "month's"]
+    :nothing => ["days", "Amended", "Amélie", "pms", "spam", "a", "wee", "Monday", "midweek", "2"]
+  }
+}
+
+// Only a first word is read, so each of these may follow any.
+const later_words: List<Text> = ["", " late shift", ", per the judge", ")", " pm", " weeks"]
+
+// The first clause of the refusal, or nothing if the order is accepted.
+fn advice(order: Str) -> Text { (refusal("order 2027-01-11 {order}") else "").cut(',').0 }
+
+test "an order is refused just when its reason begins with a unit for it" (
+  capitals: u16,
+  dots: u16,
+) {
+  unit = each(Unit.all)
+  opening = each("", "(", ". ")
+  for word in unit.words() {
+    var dotted: Text = opening
+    for at, c in with_capitals(word, capitals).char_list() {
+      dotted.add(if ((dots >> (at % 16)) & 1) == 1 { "{c}." } else { "{c}" })
+    }
+
+    for rest in later_words {
+      reason = "{dotted}{rest}"
+      expect advice("report 2027-01-08 09:00 {reason}")
+        == if unit is :half_day { "line 6: use the 24-hour clock" } else { "" }
+      expect advice("credit 2 {reason}")
+        == if unit is :longer_than_days { "line 6: use days for a credit" } else { "" }
+      expect advice("excuse 2027-01-08 {reason}") == "" == advice("restore 2027-01-08 {reason}")
+    }
+  }
 }
 
 expect parse("{terms}arrived 2027-01-08 18:00") fails InvalidCase.at_line(6, :unknown_word)
