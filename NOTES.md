@@ -44,6 +44,8 @@ Each has the answer that the program gives today.
 - A bad or repeated order refuses its case, even in a report from before its date. For a repeat, the
   message names the later line.
 - An order's reason is shown with single spaces between its words.
+- A reason's first word is its first run of letters and digits, once the dots are gone. So `09:00 PM,
+  late shift` and `credit 2 (weeks)` are refused, and `credit 14 (2 weeks)` isn't.
 
 **The log**
 - Times are the jail's wall clock, to the minute. A time with seconds is refused.

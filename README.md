@@ -43,8 +43,7 @@ for a bad option, calendar or time zone, and with 3 if output was lost.
     in   2027-01-08 17:55
     out  2027-01-10 18:00
 
-**An order** gives its own date, and is in force from the start of that day. Its reason is optional,
-and changes nothing: `credit 2 weeks` gives two days.
+**An order** gives its own date, and is in force from the start of that day. Its reason is optional.
 
     order 2027-01-04 credit 3 Held on arrest
     order 2027-01-12 excuse 2027-01-15 Surgery
@@ -56,10 +55,14 @@ and changes nothing: `credit 2 weeks` gives two days.
 - **excuse** names a Friday. If that block would be scheduled or forfeited, it's excused.
 - **restore** names a Friday, and has to be dated after its Sunday. If that block would be forfeited
   or have no release logged, it's restored. A restore outranks an excuse.
-- **report** names a Friday and a check-in time on the 24-hour clock (in `09:00 pm`, the `pm` is only
-  a reason). That one block is judged by this time in place of the case's, with the same grace, so here
-  21:30 is on time and 21:31 is late. An excuse or a restore then acts on the status that results. It
-  may be dated before, during or after its weekend.
+- **report** names a Friday and a check-in time on the 24-hour clock. That one block is judged by
+  this time in place of the case's, with the same grace, so here 21:30 is on time and 21:31 is late. An
+  excuse or a restore then acts on the status that results. It may be dated before, during or after its
+  weekend.
+
+A case is refused if a report order's reason has `am` or `pm` as its first word, or if a credit's first
+word begins with `week` or `month`, whatever the capitals and dots. **Nothing else in a reason is read,**
+so `excuse 2027-01-08 to 2027-01-29` excuses one weekend.
 
 **No order lowers days served.** So if a block is served by the case's time, and an earlier ordered
 time would leave it with no days, it stays served and the order has `no effect`. Until its release is
@@ -143,8 +146,8 @@ asked about. If one doesn't, the program stops. This can't see a closure that's 
 
 **Only tested:**
 - That the Go module finds every closure in the calendar's file. Above, "open" means that it found none.
-- Reading dates and the two kinds of file, and refusing a malformed or repeated order, or an early
-  restore.
+- Reading dates and the two kinds of file, and refusing a malformed or repeated order, an early
+  restore, or a reason that begins with a unit such as `pm`.
 - Refusing a calendar's reason that needs quotes.
 - Reading the options, finding the local time when there's no `--as-of`, and passing what was read to
   the proved code.

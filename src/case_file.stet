@@ -26,6 +26,8 @@ pub type Mistake =
   | repeated(Key)
   | repeated_order(Subject)
   | early_restore
+  | twelve_hour_clock
+  | not_days
 
 pub type InvalidCase = at_line(Int, Mistake) | missing(Key)
 
@@ -39,6 +41,10 @@ pub fn InvalidCase.message(self) -> Text {
       "line {number}: there's already {order} {weekends.day_text(day)}"
     }
     :at_line(number, :early_restore) => "line {number}: a restore has to be dated after its Sunday"
+    :at_line(number, :twelve_hour_clock) => {
+      "line {number}: use the 24-hour clock, as in 21:00, and not am or pm"
+    }
+    :at_line(number, :not_days) => "line {number}: use days for a credit, and not weeks or months"
     :at_line(number, :unknown_word) => {
       "line {number}: expected one of {Key.all.map(key => key.word).join(", ")}"
     }
@@ -82,14 +88,36 @@ fn parse_ruling(words: [Str]) -> (Ruling, [Str])? {
   }
 }
 
+fn is_in_word(c: Char) -> Bool { unicode.is_letter(c) or unicode.is_digit(c) }
+
+// Leaves out capitals and dots, so that the first word of "P.M., late shift" is "pm".
+fn first_word(text: Str) -> Text {
+  undotted = text.replace(".", "")
+  (_, from_word) = unicode.split_prefix_where(undotted, c => not is_in_word(c))
+  unicode.split_prefix_where(from_word, is_in_word).0.lower_ascii()
+}
+
+// Spots a reason that begins with the rest of its ruling, as in "09:00 pm" or "credit 2 weeks".
+fn wrong_unit(ruling: Ruling, reason: Str) -> Mistake? {
+  if reason.is_empty() { return none }
+  word = first_word(reason)
+  match ruling {
+    :report(_, _) if word is "am" | "pm" => :twelve_hour_clock
+    :credit(_) if word.starts_with("week") or word.starts_with("month") => :not_days
+    else => none
+  }
+}
+
 fn parse_order(text: Str) -> Order {
   malformed = Mistake.bad_value(:order)
   words = text.words().list()
   date_text = words.first() else fail malformed
   date = weekends.parse_day(date_text) else fail malformed
-  (ruling, reason) = parse_ruling(words[1..]) else fail malformed
+  (ruling, rest) = parse_ruling(words[1..]) else fail malformed
   if not ruling.may_be_dated(date) { fail Mistake.early_restore }
-  Order { date, ruling, reason: reason.join(" ") }
+  reason = rest.join(" ")
+  if wrong_unit(ruling, reason) is some(mistake) { fail mistake }
+  Order { date, ruling, reason }
 }
 
 fn Draft.add(edit self, word: Str, value: Str) {

@@ -26,8 +26,10 @@ test "a mistake has its line's number, whichever way lines end" {
 
 test "any case reads back as it's written" (drawn: Case) {
   // A file can't hold two orders on one subject, or a reason with a comment or a line end in it.
+  // A reason that begins with a unit is refused, so that one gets a word in front.
   orders = Map.of(drawn.orders, order => {
-    reason = on_one_line(order.reason).replace("#", "").words().list().join(" ")
+    words = on_one_line(order.reason).replace("#", "").words().list().join(" ")
+    reason = if wrong_unit(order.ruling, words) is none { words } else { "See {words}" }
     (order.subject(), Order { ..order, reason })
   })
 
@@ -83,7 +85,7 @@ test "a value that's out of range or malformed is refused" {
   expect parse("\n{line}\n{terms}") fails InvalidCase.at_line(2, :bad_value(_))
 }
 
-test "an order may stand anywhere, and its reason may say anything up to a comment" {
+test "an order may stand anywhere, and its reason runs up to a comment" {
   reason = "Held 2026-11-02 through 2026-11-04, order 7"
   text = "order\t2027-01-04  credit 3  {reason} # typed by Al\n{terms}order 2027-01-02 credit 1#x"
   expect parse(text).orders == [credit("2027-01-04", 3, reason), credit("2027-01-02", 1)]
