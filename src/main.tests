@@ -745,6 +745,49 @@ test "an order is refused if its reason begins with part of it" with scenarios {
   })
 }
 
+test "an earlier ordered time has no effect, even during its weekend" with scenarios {
+  with_tool(() => {
+    write_case("earlier.txt", 6, "order 2027-01-05 report 2027-01-08 16:00\nin 2027-01-08 17:55\n")
+    write_case("late.txt", 6, """
+      order 2027-01-05 report 2027-01-08 17:59
+      order 2027-01-05 report 2027-01-15 18:00
+      in 2027-01-08 18:31
+
+      """)
+
+    expect run_all_open("2027-01-09T09:00", "earlier.txt late.txt") == printed("""
+      earlier.txt, as of 2027-01-09 09:00
+      Sentence:      6 days, 2 for each block
+      Check-in:      Friday 18:00, with 30 minutes of grace
+      Days served:   0
+      Days left:     6
+      Last weekend:  2027-01-22 to 2027-01-24 (projected)
+
+      Friday      Status      Days  Details
+      2027-01-08  in custody     0  in Fri 17:55
+      2027-01-15  scheduled      0
+      2027-01-22  scheduled      0
+      Order of 2027-01-05: report 2027-01-08 16:00, no effect
+
+      late.txt, as of 2027-01-09 09:00
+      Sentence:      6 days, 2 for each block
+      Check-in:      Friday 18:00, with 30 minutes of grace
+      Days served:   0
+      Days left:     6
+      Last weekend:  2027-01-29 to 2027-01-31 (projected)
+
+      Friday      Status           Days  Details
+      2027-01-08  forfeited, late     0  in Fri 18:31
+      2027-01-15  scheduled           0
+      2027-01-22  scheduled           0
+      2027-01-29  scheduled           0
+      Order of 2027-01-05: report 2027-01-08 17:59, no effect
+      Order of 2027-01-05: report 2027-01-15 18:00, applied
+
+      """)
+  })
+}
+
 // Runs the command on a world, and returns its report with single spaces between the words.
 // `line_end` is what follows each line of both files.
 fn reported(world: World, now: Int, line_end: Str = "\n", orders: [Decree] = []) -> List<Text> {
