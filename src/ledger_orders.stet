@@ -117,6 +117,20 @@ pub proof fn report_order_sets_one_weekend(
   }
 }
 
+// No report order forfeits a block that the case's own time wouldn't, whenever the report is made.
+pub proof fn ordered_time_forfeits_nothing(tally: Ledger, logbook: Logbook) {
+  require is_judged_by(tally, logbook)
+
+  spec terms = tally.sentence
+  claim every block in tally.blocks {
+    if is_forfeited(block.status) {
+      is_forfeited(status_at(terms.reporting.time, block.weekend, terms, logbook, tally.orders))
+    }
+  }
+}
+
+spec fn is_forfeited(status: Status) -> Bool { status is :open(:late | :missed | :left_early) }
+
 spec fn is_same_row(a: Block, b: Block) -> Bool {
   a.weekend == b.weekend
     and a.earned == b.earned

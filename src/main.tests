@@ -954,3 +954,15 @@ test "before its date, an order only adds its own line" (world: World, drawn: De
     }
   })
 }
+
+// A clerk acts on a forfeit, so only a new order may take one back.
+test "a block that's forfeited stays so as its weekend goes on" (drawn: World, shift: model.Shift)
+    with scenarios {
+  world = World { ..drawn, weeks: [each(model.weeks_of_each_kind())] }
+  orders = [Decree { grant: :report(shift), week: 0, delay: -1, has_reason: false }]
+  times = Instant.all.map(instant => world.minute(0, instant)).sorted()
+  with_tool(() => {
+    first_rows = times.map(now => reported(world, now, orders: orders)[8])
+    expect first_rows.map(row => row.contains("forfeited")).is_sorted()
+  })
+}

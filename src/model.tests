@@ -83,7 +83,7 @@ type NearWeek = Int where -1 <= it <= 5
 type Delay = Int where -8 <= it <= 8
 
 // How many minutes a report order's time is after the case's, going round the clock.
-type Shift = Int where -day_minutes < it < day_minutes
+pub type Shift = Int where -day_minutes < it < day_minutes
 pub type Grant = credit(Few) | excuse | restore | report(Shift)
 
 // An order that's dated near one of the first weekends, and names it unless it's a credit.
