@@ -1,14 +1,7 @@
 # Notes
 
 ## Open questions about the spec
-Each has the answer that the program gives today.
-
-- **May a report order with an earlier time take a served block away?** No. The ticket judges the
-  block by the order's time, but rule 7 says that no order lowers days served, and the ticket doesn't
-  lift it. So a block that's served by the case's time, and would earn nothing by the order's, stays
-  served, and the order has `no effect`. Everywhere else an earlier time applies. So with an order for
-  16:00 in place of 18:00, a check-in at 17:55 is `forfeited, late` until its Sunday release, and
-  `served` from then on. If a judge's earlier time should cost the block, rule 7 needs an exception.
+None.
 
 ## Rules that must always hold
 1. Days served are the credit counted plus the table's days, and never exceed the sentence. Days
@@ -23,8 +16,9 @@ Each has the answer that the program gives today.
 6. Nobody is scheduled for more weekends, or fewer, than their sentence needs.
 7. Adding an order never lowers anyone's days served.
 8. An order changes no figure or status in a report from before its date.
-9. A report order sets the check-in time of the weekend that it names, and of no other. It gives way
-   only to rule 7, where it would take a served block's days.
+9. A report order sets the check-in time of the weekend that it names, and of no other. A time that's
+   earlier than the case's has no effect.
+10. No report order forfeits a block that the case's own time wouldn't.
 
 ## Other rules
 **Orders**
@@ -34,8 +28,6 @@ Each has the answer that the program gives today.
   changes the reports for the days when it was in force.
 - A postponed block names the next open weekend, even an excused one. A report order doesn't move
   with it.
-- With a restore in force, a report order can't cost its block any days, so even an earlier time
-  applies. A check-in that it makes late is then `restored`.
 - When any credit counts, days served read `7 (3 by credit)`. If credit covers the whole sentence,
   the last weekend is `none (complete)`, there's no table, and each entry with no other reason to go
   uncounted `is not needed`.

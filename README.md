@@ -64,9 +64,9 @@ A case is refused if a report order's reason has `am` or `pm` as its first word,
 word begins with `week` or `month`, whatever the capitals and dots. **Nothing else in a reason is read,**
 so `excuse 2027-01-08 to 2027-01-29` excuses one weekend.
 
-**No order lowers days served.** So if a block is served by the case's time, and an earlier ordered
-time would leave it with no days, it stays served and the order has `no effect`. Until its release is
-logged, such a block goes by the ordered time, and may show as forfeited.
+**No order lowers days served.** So a report order whose time is earlier than the case's always has
+`no effect`, and the block goes by the case's time throughout. Missing an earlier time is for the court
+to deal with. The time is always one on Friday, so `00:30` is early on Friday, and not that night.
 
 A closed weekend stays postponed, whatever is ordered. A case is refused for a second credit with the
 same date, or a second excuse, restore or report order for the same Friday. Each order is listed under
@@ -120,8 +120,8 @@ the calendar's answers, the time and what was read from the case as given, and s
 - It's served just when the person checks in on time, and their next release is on that Sunday to
   Thursday. A second check-in between the two changes nothing. NOTES.md says how a check-in and a
   release in the same minute are read.
-- "On time" goes by the case's check-in time, or by a report order in force for that weekend. But an
-  earlier ordered time is ignored if it would cost a served block its days.
+- "On time" goes by the case's check-in time, or by a report order in force for that weekend, unless
+  that's earlier.
 - No block is forfeited until the grace after that time is over, and none earns days before its Sunday.
 - A block is postponed just when the calendar gives a closure for its weekend. It's then neither
   forfeited nor counted, and is due on the next open weekend. The table skips no weekend.
@@ -134,6 +134,7 @@ the calendar's answers, the time and what was read from the case as given, and s
 *Orders*
 - A block is excused or restored just as described above.
 - A report order changes the time and status of no other weekend, though the table may grow or shrink.
+- No report order forfeits a block that the case's own time wouldn't.
 - Adding an order never lowers days served. In a report from before its date, it changes no total, and
   no block's status or days. Neither rule covers an order that gets the case refused.
 - Each order is listed once, by date, with the outcome described above. The credits' `counted` figures

@@ -93,7 +93,7 @@ spec fn status_at(
   :open(seen)
 }
 
-// The ordered time that an open weekend is judged by. It has none if that would cost its days.
+// The ordered time that an open weekend is judged by. It's never earlier than the case's.
 spec fn time_if_open(
   weekend: Weekend,
   sentence: Sentence,
@@ -101,9 +101,7 @@ spec fn time_if_open(
   orders: [Order],
 ) -> MinuteOfDay? {
   ordered = try time_ordered(weekend, orders, logbook.now.day)
-  had_days = gives_days(status_at(sentence.reporting.time, weekend, sentence, logbook, orders))
-  keeps_days = gives_days(status_at(ordered, weekend, sentence, logbook, orders))
-  if keeps_days or not had_days { ordered } else { none }
+  if ordered < sentence.reporting.time { none } else { ordered }
 }
 
 spec fn status_if_open(
@@ -165,12 +163,13 @@ fn status_of(
 ) -> (Status, MinuteOfDay?) {
   closures = calendar.closures(weekend)
   if not closures.is_empty() { return (:postponed(closures), none) }
-  usual = open_status(weekend, reporting, logbook, rulings)
-  minute = ordered_time else return (usual, none)
-  ordered = open_status(weekend, Reporting { ..reporting, time: minute }, logbook, rulings)
 
-  // No order may lower days served, so an earlier time gives way if it would cost the block's days.
-  if usual.earns_days() and not ordered.earns_days() { (usual, none) } else { (ordered, minute) }
+  // An earlier time could cost the block's days, which no order may do.
+  if ordered_time is some(minute) and minute >= reporting.time {
+    (open_status(weekend, Reporting { ..reporting, time: minute }, logbook, rulings), minute)
+  } else {
+    (open_status(weekend, reporting, logbook, rulings), none)
+  }
 }
 
 pub fn Ledger.tally(

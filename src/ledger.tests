@@ -214,7 +214,7 @@ test "a report order doesn't move with a postponed block" {
 
 test "a block is scheduled until the ordered time's grace is over, even on Saturday" {
   (clock, last_minute, too_late) = each(
-    ("16:00", "2027-01-08 16:30", "2027-01-08 16:31"),
+    ("18:01", "2027-01-08 18:31", "2027-01-08 18:32"),
     ("23:45", "2027-01-09 00:15", "2027-01-09 00:16"),
   )
   orders = [report_at("2027-01-04", "2027-01-08", clock)]
@@ -250,20 +250,21 @@ test "an earlier time doesn't turn being sent away and coming back into leaving 
   expect ledger.earnings() == [2, 2, 2] and ledger.effects() == [:no_effect]
 }
 
-test "an earlier time applies wherever it costs no days" {
+test "an earlier time has no effect, even where it would cost no days" {
   (arrival, now, status) = each(
     ("16:30", "2027-01-25 09:00", Status.open(:served)),
     ("18:31", "2027-01-25 09:00", Status.open(:late)),
-    ("17:55", "2027-01-17 17:59", Status.open(:late)),
+    ("17:55", "2027-01-15 16:31", Status.open(:scheduled)),
+    ("17:55", "2027-01-17 17:59", Status.open(:in_custody)),
   )
-  orders = [report_at("2027-01-12", "2027-01-15", "16:00")]
+  orders = [report_at("2027-01-12", "2027-01-15", each("00:30", "16:00", "17:59"))]
   ledger = tallied(6, three_weekends(arrival), now, orders: orders)
-  expect ledger.blocks[1].status == status and ledger.effects() == [:applied]
+  expect ledger.blocks[1].status == status and ledger.effects() == [:no_effect]
 }
 
-test "an earlier time applies to a block that a restore gives back" {
+test "an earlier time leaves a restore nothing to give back" {
   orders = [report_at("2027-01-12", "2027-01-15", "16:00"), restore("2027-01-19", "2027-01-15")]
   ledger = tallied(6, three_weekends("17:55"), "2027-01-25 09:00", orders: orders)
-  expect ledger.blocks[1].status == :restored and ledger.earnings() == [2, 2, 2]
-  expect ledger.effects() == [:applied, :applied]
+  expect ledger.blocks[1].status == :open(:served) and ledger.earnings() == [2, 2, 2]
+  expect ledger.effects() == [:no_effect, :no_effect]
 }

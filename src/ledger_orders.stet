@@ -97,24 +97,18 @@ pub proof fn report_order_sets_one_weekend(
     }
   }
 
-  // Its own weekend is judged by its time, unless that's earlier than the case's and the block was
-  // served.
+  // Its own weekend is judged by its time, unless that's earlier than the case's.
   spec is_only_one = time_ordered(named, before.orders, logbook.now.day) is none
   claim every block in after.blocks {
     if block.weekend == named
         and not is_postponed(block)
         and added.date <= after.today
         and is_only_one {
-      block.ordered_time == minute
-        or (minute < after.sentence.reporting.time and block.status is :open(:served))
+      block.ordered_time == if minute < after.sentence.reporting.time { none } else { minute }
     }
   }
 
   only_adds(before.orders, after.orders, added, logbook.now.day)
-  usual = after.sentence.reporting.time
-  if usual <= minute {
-    later_time_costs_nothing(usual, minute, named, after.sentence, logbook, after.orders)
-  }
 }
 
 // No report order forfeits a block that the case's own time wouldn't, whenever the report is made.
@@ -162,10 +156,9 @@ proof fn still_earns(
     gives_days(status_if_open(weekend, sentence, logbook, after))
   }
 
-  if time_ordered(weekend, before, logbook.now.day) is some(earlier)
-      and time_ordered(weekend, after, logbook.now.day) is some(later) {
-    later_time_costs_nothing(earlier, later, weekend, sentence, logbook, after)
-  }
+  earlier = time_if_open(weekend, sentence, logbook, before) else sentence.reporting.time
+  later = time_if_open(weekend, sentence, logbook, after) else sentence.reporting.time
+  later_time_costs_nothing(earlier, later, weekend, sentence, logbook, after)
 }
 
 proof fn later_time_costs_nothing(

@@ -262,17 +262,15 @@ fn overruled(plain: Str, week: Int, in_force: [Decree]) -> Text {
 
 // Returns an open weekend's status, and whether it was judged by a report order's time.
 fn World.judged(self, week: Int, log: [Logged], now: Int, in_force: [Decree]) -> (Text, Bool) {
-  unordered = overruled(status(log, @deadline(), now), week, in_force)
   for order in in_force {
     if order.week == week and order.grant is :report(shift) {
-      deadline = (@report_time + shift).floor_mod(day_minutes) + @grace
-      outcome = overruled(status(log, deadline, now), week, in_force)
-      lowers_days = unordered is "served" | "restored" and outcome is not ("served" | "restored")
-      if not lowers_days { return (outcome, true) }
+      ordered = (@report_time + shift).floor_mod(day_minutes)
+      if ordered < @report_time { continue }
+      return (overruled(status(log, ordered + @grace, now), week, in_force), true)
     }
   }
 
-  (unordered, false)
+  (overruled(status(log, @deadline(), now), week, in_force), false)
 }
 
 // Lists the orders, given the days that credit covers, each row's status, and the weeks that were
