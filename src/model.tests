@@ -45,7 +45,15 @@ pub fn Instant.minute(self, deadline: Int) -> Int {
 }
 
 // Random entries seldom make a served weekend, so the usual visits are drawn by name.
-pub type Visit = on_time | held_over | late | left_early | absent | odd(List<(Bool, Instant)>)
+pub type Visit =
+  | on_time
+  | held_over
+  | late
+  | left_early
+  | absent
+  | unreleased
+  | booked_again
+  | odd(List<(Bool, Instant)>)
 
 // Each entry has whether it's a check-in, and its time.
 fn Visit.entries(self) -> List<(Bool, Instant)> {
@@ -55,6 +63,8 @@ fn Visit.entries(self) -> List<(Bool, Instant)> {
     :late => [(true, :just_late), (false, :sunday_end)]
     :left_early => [(true, :just_in_time), (false, :saturday_end)]
     :absent => []
+    :unreleased => [(true, :deadline)]
+    :booked_again => [(false, :deadline), (true, :deadline), (false, :sunday_start)]
     :odd(entries) => entries
   }
 }
@@ -112,7 +122,7 @@ pub fn without_repeats(drawn: [Decree]) -> List<Decree> {
 
 // Every way that a weekend can go: each status that a past one can have, or closed.
 pub fn weeks_of_each_kind() -> List<Week> {
-  visits: List<Visit> = [:on_time, :late, :left_early, :absent, :odd([(true, :deadline)])]
+  visits: List<Visit> = [:on_time, :late, :left_early, :absent, :unreleased]
   closure = Shutdown { is_holiday: false, first: 2, span: :one_day }
   visits.map(visit => Week { visit, shutdowns: (none, none) })
     + [Week { visit: :late, shutdowns: (closure, none) }]
@@ -223,26 +233,28 @@ pub fn World.closures(self, week: Int) -> List<Text> {
 }
 
 // Follows one person through an open weekend, in the order that things happened. Here minutes count
-// from the start of its own Friday.
+// from the start of its own Friday, and the log has all that came before it too.
 pub fn status(log: [Logged], deadline: Int, now: Int) -> Text {
   var is_held = false, was_on_time = false, was_late = false
   for minute in Set.of(log.map(entry => entry.minute)).keys().sorted() {
     // Within a minute, someone who's held is released first, and anyone else checks in first.
     for is_check_in in [not is_held, is_held] {
       if not log.has(Logged { is_check_in, minute }) { continue }
-      if is_check_in and minute <= deadline {
+      if minute < 0 {
+        is_held = is_check_in
+      } else if is_check_in and minute <= deadline {
         is_held = true
         was_on_time = true
       } else if is_check_in {
         if minute < 3 * day_minutes { was_late = true }
       } else {
-        if is_held and minute >= 2 * day_minutes { return "served" }
+        if is_held and was_on_time and minute >= 2 * day_minutes { return "served" }
         is_held = false
       }
     }
   }
 
-  if is_held {
+  if is_held and was_on_time {
     return if now < 3 * day_minutes { "in custody" } else { "no release logged" }
   }
 
@@ -320,7 +332,7 @@ pub fn World.report(self, now: Int, orders: [Decree] = []) -> List<Text> {
   while planned < @days {
     friday = week * week_minutes
     log = @log()
-      .filter(entry => friday <= entry.minute < friday + week_minutes and entry.minute <= now)
+      .filter(entry => entry.minute < friday + week_minutes and entry.minute <= now)
       .map(entry => Logged { ..entry, minute: entry.minute - friday })
 
     var reopening = week
@@ -337,7 +349,8 @@ pub fn World.report(self, now: Int, orders: [Decree] = []) -> List<Text> {
       if outcome is "served" | "restored" | "in custody" | "scheduled" { planned += 1 }
     }
 
-    details = @closures(week) + log.sorted_by(entry => entry.minute).map(entry => {
+    own_entries = log.filter(entry => entry.minute >= 0)
+    details = @closures(week) + own_entries.sorted_by(entry => entry.minute).map(entry => {
       match ["Fri", "Sat", "Sun"].get(entry.minute / day_minutes) {
         some(day) => "{entry.word()} {day} {clock(entry.minute)}"
         none => "{entry.word()} {@time(friday + entry.minute)}"

@@ -149,7 +149,7 @@ test "a reason or a file's name can't send commands to the terminal" {
 }
 
 // Random logs seldom have two entries in one minute, so this tries every log that can be made of a
-// few times, as of each of them.
+// few times, as of each of them. Two of the times are in the weeks before.
 test "every small log gets the status that the model gives it" {
   asked = weekend("2027-01-08")
   reporting = Reporting { time: 18 * 60, grace: 30 }
@@ -165,23 +165,24 @@ test "every small log gets the status that the model gives it" {
   minutes = instants.map(instant => instant.minute(deadline))
   now = each(minutes)
   var logs: List<List<Logged>> = [[]]
-  for minute in minutes.filter(minute => minute <= now) {
+  for minute in [-14 * 24 * 60, -1] + minutes.filter(minute => minute <= now) {
     for is_check_in in [true, false] {
       logs += logs.map(log => log + [Logged { is_check_in, minute }])
     }
   }
 
   for log in logs {
-    week = log.map(entry => Entry {
+    entries = log.map(entry => Entry {
       movement: if entry.is_check_in { :check_in } else { :release },
       at: minutes_into(asked, entry.minute),
     })
 
-    seen = judge(asked, reporting, week, minutes_into(asked, now))
+    logbook = Logbook.new(entries, minutes_into(asked, now))
+    seen = judge(asked, reporting, logbook.week(asked), logbook.now)
     expect attendance_text(seen) == model.status(log, deadline, now)
   }
 }
 
 fn minutes_into(start: Weekend, minutes: Int) -> WallTime {
-  WallTime { day: start.friday + minutes / (24 * 60), minute: minutes % (24 * 60) }
+  WallTime { day: start.friday + minutes.floor_div(24 * 60), minute: minutes.floor_mod(24 * 60) }
 }
