@@ -1,7 +1,12 @@
 # Notes
 
 ## Open questions about the spec
-None.
+Each has the answer that the program gives today.
+
+- **Does being booked out and in within one minute, after the grace time, cost the block?** Yes. With
+  `in` Friday 17:55, an `out` and an `in` at Saturday 10:00, and `out` Sunday, it's `forfeited, left
+  early`, and needs a restore. The owner's rule is that such a pair leaves the person where they were,
+  but the owner's examples are all on time, and nothing else was to change.
 
 ## Rules that must always hold
 1. Days served are the credit counted plus the table's days, and never exceed the sentence. Days
@@ -45,16 +50,18 @@ None.
   at 23:55 on Thursday for a report time of 00:00.
 - An entry belongs to the weekend of the latest Friday, so a release as late as Thursday completes it.
   For someone who's held longer, the first block has "no release logged", and the next is "forfeited,
-  no check-in".
+  no check-in" unless they're checked in for it.
 - If there are several timely check-ins, the last one counts, so being sent away for coming too
   early costs nothing, and the block stays scheduled until the grace time is over.
 - A second check-in doesn't end a stay, which goes on until a release is logged. So `in` Friday
   10:00, `in` Friday 21:00 and `out` Sunday is served. So is a block whose release was never logged,
   if the person checks in and out again by Thursday.
-- A check-in and a release in the same minute leave the person where they were. Someone who was out
-  was turned away, and has left early unless they check in again on time, even if a Sunday release
-  follows. Someone who was being held was taken straight back, which costs nothing if it's before
-  the grace time is over.
+- A check-in and a release in the same minute leave the person where the log last had them, even if
+  that was before that Friday, or before the first weekend. Someone who was out was turned away, and has
+  left early unless they check in again on time, even if a Sunday release follows. Someone who was being
+  held was taken straight back. If that's before the grace time is over, it costs nothing, and is a
+  timely check-in.
+- Nothing else carries over from an earlier week. Each block needs its own timely check-in.
 - A no-show or a release before Sunday forfeits that one block, with no part of its days, even if the
   person comes back that weekend. That goes for a last block with one day left, too.
 - Once Sunday is over with no release logged, the projection adds a weekend in that block's place.

@@ -75,7 +75,7 @@ and a report order if a row was judged by its time, whatever the status. Otherwi
 `no effect`. An order that's dated after the report's day is `not yet in force`.
 
 **Where the log can't show what happened, the remedy is an order.** Someone who's held for more than
-a week, for example, earns nothing by the log, and needs a restore for each of those weekends.
+a week, for example, needs a restore for each weekend that lacks its own check-in or release.
 
 **The calendar** has a holiday or a closure on each line, with an optional reason. A range has no
 spaces. A reason has to be in double quotes if it has a digit, the word `until` or `through`, or, in a
@@ -115,11 +115,12 @@ the calendar's answers, the time and what was read from the case as given, and s
   what's left. No other block earns any.
 
 *Each weekend*
-- An open weekend is judged only by its own week's entries and the orders in force that name it. So a
-  late check-in costs no other block.
+- An open weekend is judged only by its own week's entries, the orders in force that name it, and
+  whether the log last had the person in custody before its Friday. That only decides how a check-in and
+  a release in the same minute are read (see NOTES.md), so a late check-in costs no other block.
 - It's served just when the person checks in on time, and their next release is on that Sunday to
-  Thursday. A second check-in between the two changes nothing. NOTES.md says how a check-in and a
-  release in the same minute are read.
+  Thursday. A second check-in between the two changes nothing. Nor does being booked out and in within a
+  minute, before the grace time is over, however long ago the stay began.
 - "On time" goes by the case's check-in time, or by a report order in force for that weekend, unless
   that's earlier.
 - No block is forfeited until the grace after that time is over, and none earns days before its Sunday.

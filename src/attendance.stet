@@ -34,9 +34,17 @@ pub type Attendance =
 
 // The entries up to some time, by week. A week runs from Friday to Thursday, so that a release
 // that's put off until Monday stays with its weekend.
-pub type Logbook { by_friday: Map<Int, List<Entry>>, pub readonly now: WallTime }
+pub type Logbook {
+  by_friday: Map<Int, List<Entry>>,
+  moves: List<Entry>,  // earliest first, without a check-in and a release that share a minute
+  pub readonly now: WallTime,
+}
   claim every _, week in @by_friday {
     every entry in week { not is_before(@now, entry.at) }
+  }
+  claim every move in @moves { not is_paired(move, @moves) }
+  claim every later in 0..@moves.size {
+    every earlier in 0..later { not is_before(@moves[later].at, @moves[earlier].at) }
   }
 
 pub fn Logbook.new(entries: [Entry], now: WallTime) -> Logbook {
@@ -49,12 +57,31 @@ pub fn Logbook.new(entries: [Entry], now: WallTime) -> Logbook {
         and not is_before(now, entry.at))
   }
 
+  claim every entry: Entry { result.moves.has(entry) == is_move(entry, entries, now) }
+
   known = entries.filter(entry => entry.is_known(now))
-  Logbook { by_friday: known.group_by(entry => friday_of(entry.at.day)), now }
+  logged = Set.of(known)
+  var moves = known.filter(entry => not logged.has(entry.opposite()))
+  moves.sort_by_int(entry => entry.at.minutes())
+  Logbook { by_friday: known.group_by(entry => friday_of(entry.at.day)), moves, now }
 }
 
 pub fn Logbook.week(self, weekend: Weekend) -> List<Entry> {
   @by_friday.get(weekend.friday) else []
+}
+
+// Whether the log last had the person in custody when this Friday began.
+pub fn Logbook.was_held(self, weekend: Weekend) -> Bool {
+  claim result == any arrival in @moves {
+    arrival.movement is :check_in and arrival.at.day < weekend.friday and every entry in @moves {
+      if entry.movement is :release and entry.at.day < weekend.friday {
+        is_before(entry.at, arrival.at)
+      }
+    }
+  }
+
+  earlier = @moves.partition_point(entry => entry.at.day < weekend.friday)
+  earlier > 0 and @moves[earlier - 1].movement is :check_in
 }
 
 spec fn is_before(a: WallTime, b: WallTime) -> Bool {
@@ -69,25 +96,40 @@ spec fn is_timely(entry: Entry, weekend: Weekend, reporting: Reporting) -> Bool 
   entry.movement is :check_in and not is_past_grace(entry.at, weekend, reporting)
 }
 
-spec fn has_same_minute_release(arrival: Entry, week: [Entry]) -> Bool {
-  any entry in week { entry.movement is :release and entry.at == arrival.at }
+// Whether the log has the other movement in this entry's minute.
+spec fn is_paired(entry: Entry, log: [Entry]) -> Bool {
+  any other in log { other.movement != entry.movement and other.at == entry.at }
+}
+
+spec fn is_move(entry: Entry, log: [Entry], now: WallTime) -> Bool {
+  log.has(entry) and not is_before(now, entry.at) and not is_paired(entry, log)
+}
+
+// Whether a stay from before Friday was still going on at this check-in.
+spec fn is_held_over(arrival: Entry, week: [Entry], was_held: Bool) -> Bool {
+  was_held and every entry in week {
+    if entry.movement is :release and is_before(entry.at, arrival.at) { is_paired(entry, week) }
+  }
 }
 
 // Whether this entry ends the stay that began with that check-in. A release in the check-in's own
-// minute does. A later one doesn't if the person is taken back, on time, in the same minute.
+// minute does, unless the person was held over. A later one doesn't if the person is taken back, on
+// time, in the same minute.
 spec fn ends_stay(
   entry: Entry,
   arrival: Entry,
   weekend: Weekend,
   reporting: Reporting,
   week: [Entry],
+  was_held: Bool,
 ) -> Bool {
   is_taken_back = any other in week {
     is_timely(other, weekend, reporting) and other.at == entry.at
   }
 
+  is_turned_away = entry.at == arrival.at and not is_held_over(arrival, week, was_held)
   entry.movement is :release
-    and (entry.at == arrival.at or (is_before(arrival.at, entry.at) and not is_taken_back))
+    and (is_turned_away or (is_before(arrival.at, entry.at) and not is_taken_back))
 }
 
 // Whether a release is logged on Sunday or later, and none ends this stay before Sunday.
@@ -96,19 +138,30 @@ spec fn is_held_until_sunday(
   weekend: Weekend,
   reporting: Reporting,
   week: [Entry],
+  was_held: Bool,
 ) -> Bool {
   (any entry in week {
     entry.movement is :release and entry.at.day >= weekend.friday + 2
   })
     and every entry in week {
-      if ends_stay(entry, arrival, weekend, reporting, week) { entry.at.day >= weekend.friday + 2 }
+      if ends_stay(entry, arrival, weekend, reporting, week, was_held) {
+        entry.at.day >= weekend.friday + 2
+      }
     }
 }
 
-// Judges a weekend from the entries of its own week, which may be in any order.
-pub fn judge(weekend: Weekend, reporting: Reporting, week: [Entry], now: WallTime) -> Attendance {
+// Judges a weekend from the entries of its own week, which may be in any order, and from whether
+// the person was held when it began.
+pub fn judge(
+  weekend: Weekend,
+  reporting: Reporting,
+  week: [Entry],
+  was_held: Bool,
+  now: WallTime,
+) -> Attendance {
   claim (result is :served) == any entry in week {
-    is_timely(entry, weekend, reporting) and is_held_until_sunday(entry, weekend, reporting, week)
+    is_timely(entry, weekend, reporting)
+      and is_held_until_sunday(entry, weekend, reporting, week, was_held)
   }
 
   spec came_on_time = any entry in week { is_timely(entry, weekend, reporting) }
@@ -123,7 +176,8 @@ pub fn judge(weekend: Weekend, reporting: Reporting, week: [Entry], now: WallTim
   spec was_let_go = came_on_time and every entry in week {
     if is_timely(entry, weekend, reporting) {
       any other in week {
-        ends_stay(other, entry, weekend, reporting, week) and other.at.day < weekend.friday + 2
+        ends_stay(other, entry, weekend, reporting, week, was_held)
+          and other.at.day < weekend.friday + 2
       }
     }
   }
@@ -134,7 +188,7 @@ pub fn judge(weekend: Weekend, reporting: Reporting, week: [Entry], now: WallTim
 
   spec is_unreleased = any entry in week {
     is_timely(entry, weekend, reporting)
-      and not week.any(other => ends_stay(other, entry, weekend, reporting, week))
+      and not week.any(other => ends_stay(other, entry, weekend, reporting, week, was_held))
   }
 
   claim (result is :in_custody) == (is_unreleased and now.day < weekend.friday + 3)
@@ -166,13 +220,25 @@ pub fn judge(weekend: Weekend, reporting: Reporting, week: [Entry], now: WallTim
   }
 
   // Until the grace time is over, a check-in and a release in the same minute cancel out, and leave
-  // the person where they were.
+  // the person where they were. So someone who was held, and begins the week that way, is checked
+  // in.
   logged = Set.of(week)
-  moves = week.filter(entry => entry.at.minutes() > deadline or not logged.has(entry.opposite()))
+  first = week.min_by(entry => entry.at.minutes()) else panic("the week has a check-in")
+  moves = week.filter(entry => {
+    entry.at.minutes() > deadline
+      or not logged.has(entry.opposite())
+      or (was_held and entry.movement is :check_in and entry.at == first.at)
+  })
 
   // Someone who comes too early may be sent away and come back, so the last timely check-in counts.
   let_go: Attendance = if now.minutes() > deadline { :left_early } else { :scheduled }
   arrivals = moves.filter(entry => entry.movement is :check_in and entry.at.minutes() <= deadline)
+  prove every entry in week {
+    if is_timely(entry, weekend, reporting) and is_held_over(entry, week, was_held) {
+      arrivals.has(Entry { movement: :check_in, at: first.at })
+    }
+  }
+
   arrival = arrivals.max_by(entry => entry.at.minutes()) else return let_go
   releases = moves.filter(entry => {
     entry.movement is :release and entry.at.minutes() > arrival.at.minutes()
@@ -180,20 +246,23 @@ pub fn judge(weekend: Weekend, reporting: Reporting, week: [Entry], now: WallTim
 
   prove week.has(arrival) and is_timely(arrival, weekend, reporting)
   prove every entry in week {
-    releases.has(entry) == ends_stay(entry, arrival, weekend, reporting, week)
+    releases.has(entry) == ends_stay(entry, arrival, weekend, reporting, week, was_held)
   }
 
-  // What ends the last stay ends each earlier one too, unless that ended in its own minute.
+  // What ends the last stay ends each other one too, unless that ended in its own minute.
   prove every entry in week {
     if is_timely(entry, weekend, reporting) {
-      has_same_minute_release(entry, week) or not is_before(arrival.at, entry.at)
+      is_paired(entry, week) or not is_before(arrival.at, entry.at)
     }
   }
 
   prove every entry in week {
-    if is_timely(entry, weekend, reporting) and not has_same_minute_release(entry, week) {
+    if is_timely(entry, weekend, reporting)
+        and (not is_paired(entry, week) or is_held_over(entry, week, was_held)) {
       every release in releases {
-        week.has(release) and ends_stay(release, entry, weekend, reporting, week)
+        is_before(entry.at, release.at)
+          and week.has(release)
+          and ends_stay(release, entry, weekend, reporting, week, was_held)
       }
     }
   }
@@ -201,4 +270,49 @@ pub fn judge(weekend: Weekend, reporting: Reporting, week: [Entry], now: WallTim
   if releases.any(entry => entry.at.day < weekend.sunday()) { return let_go }
   if not releases.is_empty() { return :served }
   if now.day > weekend.sunday() { :no_release } else { :in_custody }
+}
+
+// Whoever checks in on time, and is held until Sunday, serves the block. Their stay may have begun
+// at any earlier time, and they may be booked out and in again until the grace time is over.
+pub proof fn held_until_sunday_is_served(
+  log: [Entry],
+  now: WallTime,
+  weekend: Weekend,
+  reporting: Reporting,
+  first_in: Entry,
+  arrival: Entry,
+  release: Entry,
+) {
+  require is_move(first_in, log, now), first_in.movement is :check_in
+  require log.has(arrival), is_timely(arrival, weekend, reporting), arrival.at.day >= weekend.friday
+  require not is_before(arrival.at, first_in.at)
+  require log.has(release), release.movement is :release, not is_before(now, release.at)
+  require weekend.friday + 2 <= release.at.day < weekend.friday + 7
+  require every entry in log {
+    if entry.movement is :release
+        and is_before(first_in.at, entry.at)
+        and entry.at.day < weekend.friday + 2 {
+      is_paired(entry, log) and not is_past_grace(entry.at, weekend, reporting)
+    }
+  }
+
+  spec logbook = Logbook.new(log, now)
+  spec week = logbook.week(weekend)
+  spec was_held = logbook.was_held(weekend)
+  claim judge(weekend, reporting, week, was_held, now) is :served
+
+  prove week.has(release) and week.has(arrival)
+  prove every entry in week {
+    log.has(entry) and is_paired(entry, week) == is_paired(entry, log)
+  }
+
+  if first_in.at.day < weekend.friday {
+    prove logbook.moves.has(first_in)
+    prove was_held
+    prove is_held_over(arrival, week, was_held)
+    prove is_held_until_sunday(arrival, weekend, reporting, week, was_held)
+  } else {
+    prove week.has(first_in) and is_timely(first_in, weekend, reporting)
+    prove is_held_until_sunday(first_in, weekend, reporting, week, was_held)
+  }
 }

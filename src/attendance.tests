@@ -4,7 +4,13 @@ import ./helpers { at, check_in, release, weekend }
 fn judged(entries: [Entry], now: Str = "2027-02-01 09:00") -> Attendance {
   logbook = Logbook.new(entries, at(now))
   asked = weekend("2027-01-08")
-  judge(asked, Reporting { time: 18 * 60, grace: 30 }, logbook.week(asked), logbook.now)
+  judge(
+    asked,
+    Reporting { time: 18 * 60, grace: 30 },
+    logbook.week(asked),
+    logbook.was_held(asked),
+    logbook.now,
+  )
 }
 
 test "the grace time's last minute is on time, and the next one is late" {
@@ -18,7 +24,7 @@ test "a grace time may run past midnight" {
   (arrival, expected) =
     each(("2027-01-09 00:15", Attendance.served), ("2027-01-09 00:16", Attendance.late))
   week = [check_in(arrival), release("2027-01-10 18:00")]
-  expect judge(weekend("2027-01-08"), reporting, week, at("2027-02-01 09:00")) == expected
+  expect judge(weekend("2027-01-08"), reporting, week, false, at("2027-02-01 09:00")) == expected
 }
 
 test "a release counts from Sunday until the next weekend" {

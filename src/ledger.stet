@@ -76,7 +76,8 @@ spec fn is_usable(status: Status) -> Bool {
     or (status is :open(seen) and seen is not (:late | :missed | :left_early | :no_release))
 }
 
-// An open weekend is judged by its own week's entries, and the orders in force that name it.
+// An open weekend is judged by its own week's entries, whether the person was held when it began,
+// and the orders in force that name it.
 spec fn status_at(
   check_in: MinuteOfDay,
   weekend: Weekend,
@@ -85,7 +86,7 @@ spec fn status_at(
   orders: [Order],
 ) -> Status {
   reporting = Reporting { time: check_in, grace: sentence.reporting.grace }
-  seen = judge(weekend, reporting, logbook.week(weekend), logbook.now)
+  seen = judge(weekend, reporting, logbook.week(weekend), logbook.was_held(weekend), logbook.now)
   has_excuse = is_ordered(:excuse(weekend), orders, logbook.now.day)
   has_restore = is_ordered(:restore(weekend), orders, logbook.now.day)
   if has_restore and seen is not (:served | :in_custody | :scheduled) { return :restored }
@@ -148,7 +149,7 @@ fn open_status(
   logbook: Logbook,
   rulings: Set<Ruling>,
 ) -> Status {
-  seen = judge(weekend, reporting, logbook.week(weekend), logbook.now)
+  seen = judge(weekend, reporting, logbook.week(weekend), logbook.was_held(weekend), logbook.now)
   status_by_order(seen, rulings.has(:restore(weekend)), rulings.has(:excuse(weekend)))
 }
 

@@ -120,6 +120,16 @@ pub proof fn ordered_time_forfeits_nothing(tally: Ledger, logbook: Logbook) {
     if is_forfeited(block.status) {
       is_forfeited(status_at(terms.reporting.time, block.weekend, terms, logbook, tally.orders))
     }
+  } by {
+    usual = terms.reporting.time
+    later_time_costs_nothing(
+      usual,
+      block.ordered_time else usual,
+      block.weekend,
+      terms,
+      logbook,
+      tally.orders,
+    )
   }
 }
 
@@ -173,6 +183,10 @@ proof fn later_time_costs_nothing(
 
   claim if gives_days(status_at(earlier, weekend, sentence, logbook, orders)) {
     gives_days(status_at(later, weekend, sentence, logbook, orders))
+  }
+
+  claim if is_forfeited(status_at(later, weekend, sentence, logbook, orders)) {
+    is_forfeited(status_at(earlier, weekend, sentence, logbook, orders))
   }
 }
 
