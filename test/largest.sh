@@ -1,6 +1,6 @@
 #!/bin/sh
 # Runs the built program, $PROGRAM, on the longest sentence that the dates allow, with and without
-# orders, on a crowded weekend, and on a session of many cases.
+# orders, on a crowded weekend, and on sessions of many cases.
 set -eu
 examples=$(dirname "$0")/../examples
 
@@ -77,3 +77,16 @@ cp "$examples/dana.txt" dana
 cat "$examples/calendar.txt" |
   "$PROGRAM" --calendar /dev/stdin --as-of 2027-02-01T09:00 $(yes dana | head -n 2000) > out
 [ "$(grep -c 'postponed to 2027-01-29' out)" -eq 2000 ]
+
+# A closure with no end refuses 100 cases. Trying each weekend that's left would take minutes.
+refuses_quickly() {
+  code=0
+  timeout 20 "$PROGRAM" --calendar "$1" --as-of 2027-02-01T09:00 $(yes "$2" | head -n 100) \
+    > out 2> err || code=$?
+  [ "$code" = 1 ]
+  [ ! -s out ]
+  [ "$(grep -c "aren't enough open weekends before the year 10000" err)" -eq 100 ]
+}
+
+echo 'closure 2027-01-20..9999-12-31 Fire' > endless
+refuses_quickly endless dana
