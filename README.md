@@ -130,7 +130,8 @@ the calendar's answers, the time and what was read from the case as given, and s
 *The finish*
 - The last weekend is an open one. It's the earliest that finishes the sentence, if each block that's
   under way or still ahead is served. There's no last weekend just when credit covers the sentence.
-- A sentence is refused as too long only if it can't be finished by the end of the year 9999.
+- A sentence is refused as too long only if it can't be finished by the end of the year 9999, going by
+  the calendar's count of the open weekends until then.
 
 *Orders*
 - A block is excused or restored just as described above.
@@ -148,6 +149,7 @@ asked about. If one doesn't, the program stops. This can't see a closure that's 
 
 **Only tested:**
 - That the Go module finds every closure in the calendar's file. Above, "open" means that it found none.
+- That it counts the open weekends rightly, and that a sentence with too few is refused quickly.
 - Reading dates and the two kinds of file, and refusing a malformed or repeated order, an early
   restore, or a reason that begins with a unit such as `pm`.
 - Refusing a calendar's reason that needs quotes.

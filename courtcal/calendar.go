@@ -30,8 +30,9 @@ type annual struct {
 
 // A Calendar doesn't change once it's parsed, so any number of goroutines may ask it at once.
 type Calendar struct {
-	dated  []Closure
-	annual []annual
+	dated          []Closure
+	annual         []annual
+	closedWeekends []int // worked out from those two
 }
 
 // Between returns the closures that cover any day from first to last, each cut down to those days.

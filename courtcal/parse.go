@@ -48,6 +48,7 @@ func Parse(text string) (*Calendar, error) {
 			return nil, &SyntaxError{index + 1, err.Error()}
 		}
 	}
+	calendar.closedWeekends = calendar.findClosedWeekends()
 	return calendar, nil
 }
 

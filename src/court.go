@@ -28,7 +28,7 @@ func CalendarLoad(text string) (*Calendar, error) {
 
 func (c *Calendar) Closures(weekend Weekend) []Closure {
 	var closures []Closure
-	for _, found := range c.live.Between(dateOf(weekend.Friday), dateOf(weekend.Friday+2)) {
+	for _, found := range c.live.OnWeekend(dateOf(weekend.Friday)) {
 		closures = append(closures, Closure{
 			Kind:   kinds[found.Kind],
 			First:  dayOf(found.First),
@@ -37,6 +37,10 @@ func (c *Calendar) Closures(weekend Weekend) []Closure {
 		})
 	}
 	return closures
+}
+
+func (c *Calendar) OpenWeekends(first Weekend) int {
+	return c.live.OpenWeekends(dateOf(first.Friday))
 }
 
 // Stet counts days from January 1, 1970.

@@ -21,4 +21,7 @@ pub port Court {
     guarded claim every closure in result {
       weekend.friday <= closure.first <= closure.last <= weekend.friday + 2
     }
+
+  // Counts the weekends that have no closure, from this one to the last in the year 9999.
+  Calendar.open_weekends(self, first: Weekend) readonly -> Size
 }

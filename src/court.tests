@@ -325,6 +325,45 @@ test "every yearly holiday closes its own day of every weekend, and no other" {
   }
 }
 
+// Whether the count of open weekends drops by one at each of these that's open, and at no other.
+fn counts_each_weekend(calendar: Calendar, first: Weekend, weeks: Int) -> Bool {
+  var current = first
+  for _ in 0..weeks {
+    next = current.next()
+    later = if next is some(after) { calendar.open_weekends(after) } else { 0 }
+    own = if calendar.closures(current) == [] { 1 } else { 0 }
+    if calendar.open_weekends(current) != own + later { return false }
+    current = next else break
+  }
+
+  true
+}
+
+type Days = Int where -3 <= it <= 60
+
+test "the count of open weekends agrees with the closures" (
+  drawn: Weekend,
+  ranges: List<(Days, Days)>,
+  holidays: List<Days>,
+) {
+  first = each(drawn, weekend("0000-01-07"), weekend("2000-02-04"), weekend("9999-11-12"))
+  dated = ranges.filter_map(((a, b)) => {
+    from = try DayNumber.of(first.friday + min(a, b))
+    to = try DayNumber.of(first.friday + max(a, b))
+    "closure {weekends.day_text(from)}..{weekends.day_text(to)}"
+  })
+
+  yearly =
+    holidays.filter_map(after => "holiday {month_and_day(try DayNumber.of(first.friday + after))}")
+  expect counts_each_weekend(Calendar.load((dated + yearly).join("\n")), first, 10)
+}
+
+// The dates repeat after 400 years, which have 20,871 weeks.
+test "the count has the yearly holidays of every kind of year" {
+  calendar = Calendar.load("holiday 01-01\nholiday 02-29\nholiday 12-31\nclosure 12-31 Stocktaking")
+  expect counts_each_weekend(calendar, weekend("1999-12-31"), 21_000)
+}
+
 test "a closure outside the weekend that was asked about stops the program" {
   (first, last) = each(
     ("2027-01-07", "2027-01-08"),

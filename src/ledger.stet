@@ -192,21 +192,29 @@ pub fn Ledger.tally(
 
   claim if succeeds { is_judged_by(result, logbook) }
 
-  // It gives up only after it has tried every weekend that there is.
+  // If it gives up, it skipped no weekend on the way.
   claim if fails {
-    sentence.start.friday + 7 * Court.closures.calls.size + 2 > weekends.last_day
-      and every at, call in Court.closures.calls {
-        call.args.weekend.friday == sentence.start.friday + 7 * at
-      }
+    every at, call in Court.closures.calls {
+      call.args.weekend.friday == sentence.start.friday + 7 * at
+    }
   }
 
-  // And those that were open, and served, restored or still ahead, were too few for what credit
-  // leaves.
+  // Those that were open, and served, restored or still ahead, were too few for what credit leaves,
+  // even with all of the open weekends after them.
   claim if fails {
-    Court.closures.calls.count(call => {
+    tried = Court.closures.calls
+    is_past_last_day = sentence.start.friday + 7 * tried.size + 2 > weekends.last_day
+    usable = tried.count(call => {
       call.result == [] and is_usable(status_if_open(call.args.weekend, sentence, logbook, orders))
-    }) * sentence.days_per_block
-      < sentence.days - orders.sum(order => days_given(order, logbook.now.day))
+    })
+
+    any asked in Court.open_weekends.calls {
+      asked.args.first == sentence.start and asked.result is some(open) and {
+        untried = if is_past_last_day { 0 } else { open - tried.count(call => call.result == []) }
+        (usable + untried) * sentence.days_per_block
+          < sentence.days - orders.sum(order => days_given(order, logbook.now.day))
+      }
+    }
   }
 
   today = logbook.now.day
@@ -219,6 +227,8 @@ pub fn Ledger.tally(
 
   rulings = court_orders.rulings_in_force(orders, today)
   times = court_orders.check_in_times(orders, today)
+  var open_left: Int = calendar.open_weekends(sentence.start)
+  spec open_at_start = open_left
   loop {
     invariant days_to_plan
       == sentence.days
@@ -240,8 +250,14 @@ pub fn Ledger.tally(
       call.result == [] and is_usable(status_if_open(call.args.weekend, sentence, logbook, orders))
     })
 
+    invariant open_left == open_at_start - Court.closures.calls.count(call => call.result == [])
+
+    // Without this, a closure that has no end would be followed a weekend at a time.
+    if open_left < days_to_plan.ceil_div(sentence.days_per_block) { fail NeverEnds {} }
+
     (status, ordered_time) =
       status_of(weekend, sentence.reporting, times.get(weekend), logbook, rulings, calendar)
+    if status is not :postponed(_) { open_left -= 1 }
     if status.is_counted_on() { days_to_plan -= min(sentence.days_per_block, days_to_plan) }
 
     // The last block earns only what's left of the sentence.

@@ -90,3 +90,8 @@ refuses_quickly() {
 
 echo 'closure 2027-01-20..9999-12-31 Fire' > endless
 refuses_quickly endless dana
+
+# So does a long calendar, whose closures overlap.
+yes 'closure 2027-01-20..9999-12-31 Fire' | head -n 20000 > long
+yes 'holiday 12-25' | head -n 20000 >> long
+refuses_quickly long dana
