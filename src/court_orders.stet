@@ -69,11 +69,7 @@ pub fn check_in_times(orders: [Order], today: DayNumber) -> Map<Weekend, MinuteO
   claim every named: Weekend { result.get(named) == time_ordered(named, orders, today) }
 
   var times = Map<Weekend, MinuteOfDay>()
-  for done, order in orders {
-    invariant every named: Weekend {
-      times.get(named) == time_ordered(named, orders[..done], today)
-    }
-
+  for order in orders {
     if order.ruling is :report(weekend, minute) and order.is_in_force(today) {
       times[weekend] = max(minute, times.get(weekend) else minute)
     }

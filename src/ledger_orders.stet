@@ -37,6 +37,7 @@ pub proof fn order_never_lowers_days_served(
       still_earns(block.weekend, after.sentence, logbook, before.orders, after.orders)
     }
 
+    // So each row that earned before is still in the table, and still earns.
     prove every at in 0..before.blocks.size {
       if is_earning(before.blocks[at]) { at < after.blocks.size and is_earning(after.blocks[at]) }
     }
