@@ -60,8 +60,8 @@ for a bad option, calendar or time zone, and with 3 if output was lost.
   excuse or a restore then acts on the status that results. It may be dated before, during or after its
   weekend.
 
-A case is refused if a report order's reason has `am` or `pm` as its first word, or if a credit's first
-word begins with `week` or `month`, whatever the capitals and dots. **Nothing else in a reason is read,**
+A case is refused if the first word of a report order's reason is `am` or `pm`, or that of a credit's
+begins with `week` or `month`, whatever the capitals and dots. **Nothing else in a reason is read,**
 so `excuse 2027-01-08 to 2027-01-29` excuses one weekend.
 
 **No order lowers days served.** So a report order whose time is earlier than the case's always has
@@ -117,10 +117,11 @@ the calendar's answers, the time and what was read from the case as given, and s
 *Each weekend*
 - An open weekend is judged only by its own week's entries, the orders in force that name it, and
   whether the log last had the person in custody before its Friday. That only decides how a check-in and
-  a release in the same minute are read (see NOTES.md), so a late check-in costs no other block.
+  a release in the same minute are read (see NOTES.md), and having been held never costs a block. So a
+  late check-in costs no other block.
 - It's served just when the person checks in on time, and their next release is on that Sunday to
-  Thursday. A second check-in between the two changes nothing. Nor does being booked out and in within a
-  minute, before the grace time is over, however long ago the stay began.
+  Thursday. A second check-in between the two changes nothing. Nor does booking someone who's held out
+  and in within a minute, before the grace time is over, however long ago their stay began.
 - "On time" goes by the case's check-in time, or by a report order in force for that weekend, unless
   that's earlier.
 - No block is forfeited until the grace after that time is over, and none earns days before its Sunday.

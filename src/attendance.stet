@@ -316,3 +316,15 @@ pub proof fn held_until_sunday_is_served(
     prove is_held_until_sunday(first_in, weekend, reporting, week, was_held)
   }
 }
+
+// An earlier week reaches a block only through whether the person was held, and a check-in, even a
+// late one, can only leave them held. So no check-in costs a later block.
+pub proof fn being_held_costs_nothing(
+  weekend: Weekend,
+  reporting: Reporting,
+  week: [Entry],
+  now: WallTime,
+) {
+  spec if_out = judge(weekend, reporting, week, false, now)
+  claim if_out is :left_early | :scheduled or judge(weekend, reporting, week, true, now) == if_out
+}
