@@ -1,13 +1,5 @@
 # Notes
 
-## Open questions about the spec
-Each has the answer that the program gives today.
-
-- **Does being booked out and in within one minute, after the grace time, cost the block?** Yes. With
-  `in` Friday 17:55, an `out` and an `in` at Saturday 10:00, and `out` Sunday, it's `forfeited, left
-  early`, and needs a restore. The owner's rule is that such a pair leaves the person where they were,
-  but the owner's examples are all on time, and nothing else was to change.
-
 ## Rules that must always hold
 1. Days served are the credit counted plus the table's days, and never exceed the sentence. Days
    served and days left add up to it.
@@ -64,6 +56,8 @@ Each has the answer that the program gives today.
 - Nothing else carries over from an earlier week. Each block needs its own timely check-in.
 - A no-show or a release before Sunday forfeits that one block, with no part of its days, even if the
   person comes back that weekend. That goes for a last block with one day left, too.
+- A release after the grace time and before Sunday forfeits the block, even with a check-in in the
+  same minute. The remedy is a restore.
 - Once Sunday is over with no release logged, the projection adds a weekend in that block's place.
 - Repeated check-ins and releases change nothing.
 - An entry before the first weekend, after the last one's week or after the report's time isn't

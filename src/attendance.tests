@@ -95,6 +95,11 @@ test "someone who's released and taken back in the same minute is still held, if
   expect judged(friday + in_and_out("2027-01-10 18:00")) == :served
 }
 
+test "a release after the grace time forfeits the block, even with a check-in in its minute" {
+  stay = [check_in("2027-01-08 17:55"), release("2027-01-10 18:00")]
+  expect judged(stay + in_and_out(each("2027-01-09 10:00", "2027-01-09 23:59"))) == :left_early
+}
+
 test "coming back doesn't undo an early release" {
   left = [check_in("2027-01-08 18:00"), release("2027-01-09 10:00")]
   expect judged(left + [check_in("2027-01-09 12:00"), release("2027-01-10 18:00")]) == :left_early
