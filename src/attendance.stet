@@ -1,27 +1,12 @@
 // What the log of check-ins and releases says about one open weekend.
-import ./weekends { MinuteOfDay, WallTime, Weekend, friday_of, minutes_per_day }
+import ./custody_log { Entry, Logbook, is_before, is_custody_change, is_paired }
+import ./weekends { MinuteOfDay, WallTime, Weekend, minutes_per_day }
 
 // A day at most, so that the grace time is always over before Sunday.
 pub type GraceMinutes = Int where 0 <= it <= minutes_per_day
 
 // When a person has to check in each Friday.
 pub data Reporting { time: MinuteOfDay, grace: GraceMinutes }
-
-pub type Movement = check_in | release
-
-pub data Entry { movement: Movement, at: WallTime }
-
-pub fn Entry.is_known(self, now: WallTime) -> Bool { @at.minutes() <= now.minutes() }
-
-// The other movement, in the same minute.
-fn Entry.opposite(self) -> Entry {
-  Entry { movement: if @movement is :check_in { :release } else { :check_in }, at: @at }
-}
-
-// The word that a case file and a report use for it.
-pub fn Entry.word(self) -> Str {
-  if @movement is :check_in { "in" } else { "out" }
-}
 
 pub type Attendance =
   | served      // checked in on time, and released on Sunday or later
@@ -32,77 +17,12 @@ pub type Attendance =
   | in_custody  // checked in on time, and not yet released
   | scheduled   // there's still time to check in
 
-// The entries up to some time, by week. A week runs from Friday to Thursday, so that a release
-// that's put off until Monday stays with its weekend.
-pub type Logbook {
-  by_friday: Map<Int, List<Entry>>,
-  moves: List<Entry>,  // earliest first, without a check-in and a release that share a minute
-  pub readonly now: WallTime,
-}
-  claim every _, week in @by_friday {
-    every entry in week { not is_before(@now, entry.at) }
-  }
-  claim every move in @moves { not is_paired(move, @moves) }
-  claim every later in 0..@moves.size {
-    every earlier in 0..later { not is_before(@moves[later].at, @moves[earlier].at) }
-  }
-
-pub fn Logbook.new(entries: [Entry], now: WallTime) -> Logbook {
-  // A weekend is given all of its own week's entries so far, and none from any other week.
-  claim result.now == now
-  claim every weekend: Weekend, entry: Entry {
-    result.week(weekend).has(entry)
-      == (entries.has(entry)
-        and weekend.friday <= entry.at.day < weekend.friday + 7
-        and not is_before(now, entry.at))
-  }
-
-  claim every entry: Entry { result.moves.has(entry) == is_move(entry, entries, now) }
-
-  known = entries.filter(entry => entry.is_known(now))
-  logged = Set.of(known)
-  var moves = known.filter(entry => not logged.has(entry.opposite()))
-  moves.sort_by_int(entry => entry.at.minutes())
-  Logbook { by_friday: known.group_by(entry => friday_of(entry.at.day)), moves, now }
-}
-
-pub fn Logbook.week(self, weekend: Weekend) -> List<Entry> {
-  @by_friday.get(weekend.friday) else []
-}
-
-// Whether the log last had the person in custody when this Friday began.
-pub fn Logbook.was_held(self, weekend: Weekend) -> Bool {
-  claim result == any arrival in @moves {
-    arrival.movement is :check_in and arrival.at.day < weekend.friday and every entry in @moves {
-      if entry.movement is :release and entry.at.day < weekend.friday {
-        is_before(entry.at, arrival.at)
-      }
-    }
-  }
-
-  earlier = @moves.partition_point(entry => entry.at.day < weekend.friday)
-  earlier > 0 and @moves[earlier - 1].movement is :check_in
-}
-
-spec fn is_before(a: WallTime, b: WallTime) -> Bool {
-  a.day < b.day or (a.day == b.day and a.minute < b.minute)
-}
-
 spec fn is_past_grace(at: WallTime, weekend: Weekend, reporting: Reporting) -> Bool {
   (at.day - weekend.friday) * 24 * 60 + at.minute - reporting.time > reporting.grace
 }
 
 spec fn is_timely(entry: Entry, weekend: Weekend, reporting: Reporting) -> Bool {
   entry.movement is :check_in and not is_past_grace(entry.at, weekend, reporting)
-}
-
-// Whether the log has the other movement in this entry's minute.
-spec fn is_paired(entry: Entry, log: [Entry]) -> Bool {
-  any other in log { other.movement != entry.movement and other.at == entry.at }
-}
-
-spec fn is_move(entry: Entry, log: [Entry], now: WallTime) -> Bool {
-  log.has(entry) and not is_before(now, entry.at) and not is_paired(entry, log)
 }
 
 // Whether a stay from before Friday was still going on at this check-in.
@@ -283,7 +203,7 @@ pub proof fn held_until_sunday_is_served(
   arrival: Entry,
   release: Entry,
 ) {
-  require is_move(first_in, log, now), first_in.movement is :check_in
+  require is_custody_change(first_in, log, now), first_in.movement is :check_in
   require log.has(arrival), is_timely(arrival, weekend, reporting), arrival.at.day >= weekend.friday
   require not is_before(arrival.at, first_in.at)
   require log.has(release), release.movement is :release, not is_before(now, release.at)
@@ -307,7 +227,7 @@ pub proof fn held_until_sunday_is_served(
   }
 
   if first_in.at.day < weekend.friday {
-    prove logbook.moves.has(first_in)
+    prove logbook.custody_changes.has(first_in)
     prove was_held
     prove is_held_over(arrival, week, was_held)
     prove is_held_until_sunday(arrival, weekend, reporting, week, was_held)

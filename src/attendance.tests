@@ -1,3 +1,4 @@
+import ./custody_log { Movement }
 import ./helpers { at, check_in, release, weekend }
 
 // Judges the weekend of January 8 to 10, on which the grace time ends at 18:30.

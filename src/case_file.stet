@@ -1,8 +1,9 @@
 // Reads one person's case: the terms of their sentence, their check-ins and releases, and the
 // court's orders.
 import unicode
-import ./attendance { Entry, GraceMinutes, Reporting }
+import ./attendance { GraceMinutes, Reporting }
 import ./court_orders { Order, Ruling, Subject }
+import ./custody_log { Entry }
 import ./ledger { Sentence }
 import ./weekends { Days, MinuteOfDay, WallTime, Weekend }
 

@@ -1,8 +1,8 @@
 // Short ways for tests to write dates, times, log entries, orders and lines.
 import time { DayNumber }
 import unicode
-import ./attendance { Entry }
 import ./court_orders { Order }
+import ./custody_log { Entry }
 import ./weekends { Days, WallTime, Weekend }
 
 pub fn day(text: Str) -> DayNumber { weekends.parse_day(text) else panic("that's not a date") }

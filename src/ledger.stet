@@ -2,9 +2,10 @@
 part ledger_orders
 
 import time { DayNumber }
-import ./attendance { Attendance, Logbook, Reporting, judge }
+import ./attendance { Attendance, Reporting, judge }
 import ./court { Calendar, Closure, Court }
 import ./court_orders { Order, Ruling, credit_counted, days_given, is_ordered, time_ordered }
+import ./custody_log { Logbook }
 import ./weekends { Days, MinuteOfDay, Weekend }
 
 pub data Sentence { days: Days, days_per_block: Days, start: Weekend, reporting: Reporting }

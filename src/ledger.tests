@@ -1,4 +1,4 @@
-import ./attendance { Entry }
+import ./custody_log { Entry }
 import ./helpers { at, check_in, credit, day, excuse, release, report_at, restore, weekend }
 
 // Tallies a sentence of two days a block, with the grace time ending at 18:30.

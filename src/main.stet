@@ -5,9 +5,9 @@ import cli
 import io
 import system
 import zone
-import ./attendance { Logbook }
 import ./case_file
 import ./court { Calendar, Court }
+import ./custody_log { Logbook }
 import ./ledger { Ledger }
 import ./report
 import ./weekends { WallTime }

@@ -1,9 +1,10 @@
 // Writes a case's ledger out for the clerk.
 import printf
 import unicode
-import ./attendance { Attendance, Entry, Logbook }
+import ./attendance { Attendance }
 import ./court { Closure }
 import ./court_orders { Order }
+import ./custody_log { Entry, Logbook }
 import ./ledger { Block, Ledger, Outcome }
 import ./weekends { Weekend, day_text, friday_of, minute_text }
 

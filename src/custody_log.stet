@@ -1,0 +1,90 @@
+// The log of check-ins and releases, and where it has a person.
+import ./weekends { WallTime, Weekend, friday_of }
+
+pub type Movement = check_in | release
+
+pub data Entry { movement: Movement, at: WallTime }
+
+pub fn Entry.is_known(self, now: WallTime) -> Bool { @at.minutes() <= now.minutes() }
+
+// The other movement, in the same minute.
+pub fn Entry.opposite(self) -> Entry {
+  Entry { movement: if @movement is :check_in { :release } else { :check_in }, at: @at }
+}
+
+// The word that a case file and a report use for it.
+pub fn Entry.word(self) -> Str {
+  if @movement is :check_in { "in" } else { "out" }
+}
+
+// The entries up to some time, by week. A week runs from Friday to Thursday, so that a release
+// that's put off until Monday stays with its weekend.
+pub type Logbook {
+  by_friday: Map<Int, List<Entry>>,
+  // earliest first, without a check-in and a release that share a minute
+  pub readonly custody_changes: List<Entry>,
+  pub readonly now: WallTime,
+}
+  claim every _, week in @by_friday {
+    every entry in week { not is_before(@now, entry.at) }
+  }
+  claim every change in @custody_changes { not is_paired(change, @custody_changes) }
+  claim every later in 0..@custody_changes.size {
+    every earlier in 0..later {
+      not is_before(@custody_changes[later].at, @custody_changes[earlier].at)
+    }
+  }
+
+pub fn Logbook.new(entries: [Entry], now: WallTime) -> Logbook {
+  // A weekend is given all of its own week's entries so far, and none from any other week.
+  claim result.now == now
+  claim every weekend: Weekend, entry: Entry {
+    result.week(weekend).has(entry)
+      == (entries.has(entry)
+        and weekend.friday <= entry.at.day < weekend.friday + 7
+        and not is_before(now, entry.at))
+  }
+
+  claim every entry: Entry {
+    result.custody_changes.has(entry) == is_custody_change(entry, entries, now)
+  }
+
+  known = entries.filter(entry => entry.is_known(now))
+  logged = Set.of(known)
+  var custody_changes = known.filter(entry => not logged.has(entry.opposite()))
+  custody_changes.sort_by_int(entry => entry.at.minutes())
+  Logbook { by_friday: known.group_by(entry => friday_of(entry.at.day)), custody_changes, now }
+}
+
+pub fn Logbook.week(self, weekend: Weekend) -> List<Entry> {
+  @by_friday.get(weekend.friday) else []
+}
+
+// Whether the log last had the person in custody when this Friday began.
+pub fn Logbook.was_held(self, weekend: Weekend) -> Bool {
+  claim result == any arrival in @custody_changes {
+    arrival.movement is :check_in
+      and arrival.at.day < weekend.friday
+      and every entry in @custody_changes {
+        if entry.movement is :release and entry.at.day < weekend.friday {
+          is_before(entry.at, arrival.at)
+        }
+      }
+  }
+
+  earlier = @custody_changes.partition_point(entry => entry.at.day < weekend.friday)
+  earlier > 0 and @custody_changes[earlier - 1].movement is :check_in
+}
+
+pub spec fn is_before(a: WallTime, b: WallTime) -> Bool {
+  a.day < b.day or (a.day == b.day and a.minute < b.minute)
+}
+
+// Whether the log has the other movement in this entry's minute.
+pub spec fn is_paired(entry: Entry, log: [Entry]) -> Bool {
+  any other in log { other.movement != entry.movement and other.at == entry.at }
+}
+
+pub spec fn is_custody_change(entry: Entry, log: [Entry], now: WallTime) -> Bool {
+  log.has(entry) and not is_before(now, entry.at) and not is_paired(entry, log)
+}
