@@ -3,15 +3,8 @@ import ./helpers { at, check_in, release, weekend }
 
 // Judges the weekend of January 8 to 10, on which the grace time ends at 18:30.
 fn judged(entries: [Entry], now: Str = "2027-02-01 09:00") -> Attendance {
-  logbook = Logbook.new(entries, at(now))
-  asked = weekend("2027-01-08")
-  judge(
-    asked,
-    Reporting { time: 18 * 60, grace: 30 },
-    logbook.week(asked),
-    logbook.was_held(asked),
-    logbook.now,
-  )
+  week = Logbook.new(entries, at(now)).week(weekend("2027-01-08"))
+  judge(week, Reporting { time: 18 * 60, grace: 30 })
 }
 
 test "the grace time's last minute is on time, and the next one is late" {
@@ -24,8 +17,8 @@ test "a grace time may run past midnight" {
   reporting = Reporting { time: 23 * 60 + 45, grace: 30 }
   (arrival, expected) =
     each(("2027-01-09 00:15", Attendance.served), ("2027-01-09 00:16", Attendance.late))
-  week = [check_in(arrival), release("2027-01-10 18:00")]
-  expect judge(weekend("2027-01-08"), reporting, week, false, at("2027-02-01 09:00")) == expected
+  logbook = Logbook.new([check_in(arrival), release("2027-01-10 18:00")], at("2027-02-01 09:00"))
+  expect judge(logbook.week(weekend("2027-01-08")), reporting) == expected
 }
 
 test "a release counts from Sunday until the next weekend" {

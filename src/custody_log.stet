@@ -39,7 +39,7 @@ pub fn Logbook.new(entries: [Entry], now: WallTime) -> Logbook {
   // A weekend is given all of its own week's entries so far, and none from any other week.
   claim result.now == now
   claim every weekend: Weekend, entry: Entry {
-    result.week(weekend).has(entry)
+    result.entries_of(weekend).has(entry)
       == (entries.has(entry)
         and weekend.friday <= entry.at.day < weekend.friday + 7
         and not is_before(now, entry.at))
@@ -56,12 +56,24 @@ pub fn Logbook.new(entries: [Entry], now: WallTime) -> Logbook {
   Logbook { by_friday: known.group_by(entry => friday_of(entry.at.day)), custody_changes, now }
 }
 
-pub fn Logbook.week(self, weekend: Weekend) -> List<Entry> {
+// All that one weekend is judged by.
+pub data Week {
+  weekend: Weekend,
+  entries: List<Entry>,  // its own, from Friday to Thursday, in any order
+  was_held: Bool,        // whether the person was in custody when Friday began
+  now: WallTime,
+}
+
+pub fn Logbook.week(self, weekend: Weekend) -> Week {
+  Week { weekend, entries: @entries_of(weekend), was_held: @was_held(weekend), now: @now }
+}
+
+pub fn Logbook.entries_of(self, weekend: Weekend) -> List<Entry> {
   @by_friday.get(weekend.friday) else []
 }
 
 // Whether the log last had the person in custody when this Friday began.
-pub fn Logbook.was_held(self, weekend: Weekend) -> Bool {
+fn Logbook.was_held(self, weekend: Weekend) -> Bool {
   claim result == any arrival in @custody_changes {
     arrival.movement is :check_in
       and arrival.at.day < weekend.friday

@@ -87,7 +87,7 @@ spec fn status_at(
   orders: [Order],
 ) -> Status {
   reporting = Reporting { time: check_in, grace: sentence.reporting.grace }
-  seen = judge(weekend, reporting, logbook.week(weekend), logbook.was_held(weekend), logbook.now)
+  seen = judge(logbook.week(weekend), reporting)
   has_excuse = is_ordered(:excuse(weekend), orders, logbook.now.day)
   has_restore = is_ordered(:restore(weekend), orders, logbook.now.day)
   if has_restore and seen is not (:served | :in_custody | :scheduled) { return :restored }
@@ -150,7 +150,7 @@ fn open_status(
   logbook: Logbook,
   rulings: Set<Ruling>,
 ) -> Status {
-  seen = judge(weekend, reporting, logbook.week(weekend), logbook.was_held(weekend), logbook.now)
+  seen = judge(logbook.week(weekend), reporting)
   status_by_order(seen, rulings.has(:restore(weekend)), rulings.has(:excuse(weekend)))
 }
 

@@ -34,7 +34,7 @@ fn closure_text(closure: Closure) -> Text {
 
 fn details(block: Block, logbook: Logbook) -> Text {
   closures = if block.status is :postponed(found) { found.map(closure_text) } else { [] }
-  entries = logbook.week(block.weekend).sorted_by(entry => entry.at.minutes())
+  entries = logbook.entries_of(block.weekend).sorted_by(entry => entry.at.minutes())
   (closures + entries.map(entry => entry_text(entry, block.weekend))).join(", ")
 }
 

@@ -178,7 +178,7 @@ test "every small log gets the status that the model gives it" {
     })
 
     logbook = Logbook.new(entries, minutes_into(asked, now))
-    seen = judge(asked, reporting, logbook.week(asked), logbook.was_held(asked), logbook.now)
+    seen = judge(logbook.week(asked), reporting)
     expect attendance_text(seen) == model.status(log, deadline, now)
   }
 }
