@@ -1,4 +1,4 @@
-// What can never cost a person a block, however the log came to be.
+// What can never cost a person a block, and the lemma that judge's own claims rest on.
 part of attendance
 
 // Whoever checks in on time, and is held until Sunday, serves the block. Their stay may have begun
@@ -51,4 +51,21 @@ pub proof fn being_held_costs_nothing(week: Week, reporting: Reporting) {
   spec if_out = judge(Week { ..week, was_held: false }, reporting)
   spec if_held = judge(Week { ..week, was_held: true }, reporting)
   claim if_out is :left_early | :scheduled or if_held == if_out
+}
+
+// Whether a stay began on time with this check-in, and went on until the grace time was over.
+spec fn outlasts_grace(arrival: Entry, week: Week, reporting: Reporting) -> Bool {
+  is_timely(arrival, week.weekend, reporting) and every entry in week.entries {
+    if ends_stay(entry, arrival, week, reporting) {
+      is_past_grace(entry.at, week.weekend, reporting)
+    }
+  }
+}
+
+// The claims follow each stay, where judge only asks who was held at the deadline. They agree.
+proof fn stay_turns_on_deadline(week: Week, reporting: Reporting) {
+  require came_on_time(week, reporting)
+
+  claim week.is_held_after(reporting.deadline(week.weekend))
+    == any arrival in week.entries { outlasts_grace(arrival, week, reporting) }
 }

@@ -37,11 +37,11 @@ spec fn ends_stay(entry: Entry, arrival: Entry, week: Week, reporting: Reporting
 
 // Whether a release is logged on Sunday or later, and none ends this stay before Sunday.
 spec fn is_held_until_sunday(arrival: Entry, week: Week, reporting: Reporting) -> Bool {
-  has_late_release = any entry in week.entries {
+  is_released_after_saturday = any entry in week.entries {
     entry.movement is :release and not is_before_sunday(entry, week.weekend)
   }
 
-  has_late_release and every entry in week.entries {
+  is_released_after_saturday and every entry in week.entries {
     if ends_stay(entry, arrival, week, reporting) { not is_before_sunday(entry, week.weekend) }
   }
 }

@@ -8,13 +8,23 @@ pub data Entry { movement: Movement, at: WallTime }
 pub fn Entry.is_known(self, now: WallTime) -> Bool { @at.minutes() <= now.minutes() }
 
 // The other movement, in the same minute.
-pub fn Entry.opposite(self) -> Entry {
+fn Entry.opposite(self) -> Entry {
   Entry { movement: if @movement is :check_in { :release } else { :check_in }, at: @at }
 }
 
 // The word that a case file and a report use for it.
 pub fn Entry.word(self) -> Str {
   if @movement is :check_in { "in" } else { "out" }
+}
+
+// A check-in and a release in the same minute cancel out, and leave the person where they were.
+fn without_pairs(entries: [Entry]) -> List<Entry> {
+  claim every entry: Entry {
+    result.has(entry) == (entries.has(entry) and not is_paired(entry, entries))
+  }
+
+  logged = Set.of(entries)
+  entries.filter(entry => not logged.has(entry.opposite()))
 }
 
 // The entries up to some time, by week. A week runs from Friday to Thursday, so that a release
@@ -50,8 +60,7 @@ pub fn Logbook.new(entries: [Entry], now: WallTime) -> Logbook {
   }
 
   known = entries.filter(entry => entry.is_known(now))
-  logged = Set.of(known)
-  var custody_changes = known.filter(entry => not logged.has(entry.opposite()))
+  var custody_changes = without_pairs(known)
   custody_changes.sort_by_int(entry => entry.at.minutes())
   Logbook { by_friday: known.group_by(entry => friday_of(entry.at.day)), custody_changes, now }
 }
@@ -86,6 +95,14 @@ fn Logbook.was_held(self, weekend: Weekend) -> Bool {
 
   earlier = @custody_changes.partition_point(entry => entry.at.day < weekend.friday)
   earlier > 0 and @custody_changes[earlier - 1].movement is :check_in
+}
+
+// Whether the log has the person in custody once this minute is over. It's counted as
+// WallTime.minutes counts.
+pub fn Week.is_held_after(self, minute: Int) -> Bool {
+  changes = without_pairs(@entries).filter(entry => entry.at.minutes() <= minute)
+  latest = changes.max_by(entry => entry.at.minutes()) else return @was_held
+  latest.movement is :check_in
 }
 
 pub spec fn is_before(a: WallTime, b: WallTime) -> Bool {
