@@ -1,5 +1,5 @@
 // Lays a sentence out over the court's calendar, a weekend at a time, and counts the days served.
-part ledger_orders
+part ledger_orders, ledger_spec, ledger_proofs
 
 import time { DayNumber }
 import ./attendance { Attendance, Reporting, judge }
@@ -54,78 +54,6 @@ pub type Ledger {
     >= @sentence.days
   claim @days_by_credit + (@blocks.count(is_earning_or_ahead) - 1) * @sentence.days_per_block
     < @sentence.days
-
-spec fn is_postponed(block: Block) -> Bool { block.status is :postponed(_) }
-
-spec fn gives_days(status: Status) -> Bool { status is :open(:served) | :restored }
-
-spec fn is_earning(block: Block) -> Bool { gives_days(block.status) }
-
-spec fn is_earning_or_ahead(block: Block) -> Bool { is_usable(block.status) }
-
-spec fn fits_date(block: Block, today: Int) -> Bool {
-  sunday = block.weekend.friday + 2
-  if is_earning(block) {
-    today >= sunday
-  } else {
-    today <= sunday or not is_earning_or_ahead(block)
-  }
-}
-
-spec fn is_usable(status: Status) -> Bool {
-  status is :restored
-    or (status is :open(seen) and seen is not (:late | :missed | :left_early | :no_release))
-}
-
-// An open weekend is judged by its own week's entries, whether the person was held when it began,
-// and the orders in force that name it.
-spec fn status_at(
-  check_in: MinuteOfDay,
-  weekend: Weekend,
-  sentence: Sentence,
-  logbook: Logbook,
-  orders: [Order],
-) -> Status {
-  reporting = Reporting { time: check_in, grace: sentence.reporting.grace }
-  seen = judge(logbook.week(weekend), reporting)
-  has_excuse = is_ordered(:excuse(weekend), orders, logbook.now.day)
-  has_restore = is_ordered(:restore(weekend), orders, logbook.now.day)
-  if has_restore and seen is not (:served | :in_custody | :scheduled) { return :restored }
-  if has_excuse and seen is not (:served | :in_custody | :no_release) { return :excused }
-  :open(seen)
-}
-
-// The ordered time that an open weekend is judged by. It's never earlier than the case's.
-spec fn time_if_open(
-  weekend: Weekend,
-  sentence: Sentence,
-  logbook: Logbook,
-  orders: [Order],
-) -> MinuteOfDay? {
-  ordered = try time_ordered(weekend, orders, logbook.now.day)
-  if ordered < sentence.reporting.time { none } else { ordered }
-}
-
-spec fn status_if_open(
-  weekend: Weekend,
-  sentence: Sentence,
-  logbook: Logbook,
-  orders: [Order],
-) -> Status {
-  check_in = time_if_open(weekend, sentence, logbook, orders) else sentence.reporting.time
-  status_at(check_in, weekend, sentence, logbook, orders)
-}
-
-spec fn is_judged(block: Block, sentence: Sentence, logbook: Logbook, orders: [Order]) -> Bool {
-  if is_postponed(block) { return block.ordered_time is none }
-  block.status == status_if_open(block.weekend, sentence, logbook, orders)
-    and block.ordered_time == time_if_open(block.weekend, sentence, logbook, orders)
-}
-
-spec fn is_judged_by(tally: Ledger, logbook: Logbook) -> Bool {
-  tally.today == logbook.now.day
-    and every block in tally.blocks { is_judged(block, tally.sentence, logbook, tally.orders) }
-}
 
 // The sentence wouldn't be over by the end of the year 9999.
 pub data NeverEnds {}
@@ -321,103 +249,4 @@ pub fn Ledger.due_weekends(self) -> List<Weekend> {
   }
 
   due
-}
-
-spec fn is_first_open_from(from: Int, weekend: Weekend, blocks: [Block]) -> Bool {
-  from >= 0 and any to in from..blocks.size {
-    blocks[to].weekend == weekend
-      and not is_postponed(blocks[to])
-      and every between in from..to { is_postponed(blocks[between]) }
-  }
-}
-
-pub type Outcome = counted(Int) | applied | no_effect | not_yet_in_force
-
-fn Ledger.block_of(self, weekend: Weekend) -> read Block? {
-  @blocks.get((weekend.friday - @sentence.start.friday) / 7)
-}
-
-// Whether this weekend is in the table, with this status.
-fn Ledger.shows(self, weekend: Weekend, status: Status) -> Bool {
-  claim result == any block in @blocks { block.weekend == weekend and block.status == status }
-
-  @block_of(weekend) is some(block) and block.status == status
-}
-
-// Whether this weekend is in the table, and was judged by an order for this time.
-fn Ledger.used_time(self, weekend: Weekend, minute: MinuteOfDay) -> Bool {
-  claim result == any block in @blocks { block.weekend == weekend and block.ordered_time == minute }
-
-  @block_of(weekend) is some(block) and block.ordered_time == minute
-}
-
-spec fn days_counted(outcome: Outcome) -> Int {
-  if outcome is :counted(days) { days } else { 0 }
-}
-
-// What an order did, when those before it gave this many days of credit.
-spec fn is_outcome(outcome: Outcome, order: Order, given_before: Int, tally: Ledger) -> Bool {
-  if order.date > tally.today { return outcome is :not_yet_in_force }
-  if order.ruling is :credit(days) {
-    return outcome is :counted(counted)
-      and counted == min(days, max(tally.sentence.days - given_before, 0))
-  }
-
-  is_applied = any block in tally.blocks {
-    (order.ruling == :excuse(block.weekend) and block.status is :excused)
-      or (order.ruling == :restore(block.weekend) and block.status is :restored)
-      or (block.ordered_time is some(minute) and order.ruling == :report(block.weekend, minute))
-  }
-
-  if is_applied { outcome is :applied } else { outcome is :no_effect }
-}
-
-// Returns every order with what it did, earliest first.
-pub fn Ledger.outcomes(self) -> List<(Order, Outcome)> {
-  claim is_permutation(result.map(each => each.0), @orders)
-  claim every at in 1..result.size { result[at - 1].0.date <= result[at].0.date }
-  claim every at in 0..result.size {
-    is_outcome(
-      result[at].1,
-      result[at].0,
-      result[..at].sum(each => days_given(each.0, @today)),
-      self,
-    )
-  }
-
-  // What's listed as counted is what went into the days served.
-  claim result.sum(each => days_counted(each.1)) == @days_by_credit
-
-  listed = court_orders.in_listing_order(@orders)
-  proof permutation_sum(listed, @orders, order => days_given(order, @today))
-  var outcomes = List<(Order, Outcome)>(), uncounted = @days_by_credit
-  for done, order in listed {
-    invariant outcomes.map(each => each.0) == listed[..done]
-    invariant outcomes.sum(each => days_given(each.0, @today))
-      == listed[..done].sum(each => days_given(each, @today))
-    invariant uncounted
-      == max(@days_by_credit - outcomes.sum(each => days_given(each.0, @today)), 0)
-    invariant outcomes.sum(each => days_counted(each.1)) + uncounted == @days_by_credit
-    invariant every at in 0..outcomes.size {
-      is_outcome(
-        outcomes[at].1,
-        outcomes[at].0,
-        outcomes[..at].sum(each => days_given(each.0, @today)),
-        self,
-      )
-    }
-
-    outcome: Outcome = match order.ruling {
-      _ if not order.is_in_force(@today) => :not_yet_in_force
-      :credit(days) => :counted(min(days, uncounted))
-      :excuse(weekend) => if @shows(weekend, :excused) { :applied } else { :no_effect }
-      :restore(weekend) => if @shows(weekend, :restored) { :applied } else { :no_effect }
-      :report(weekend, minute) => if @used_time(weekend, minute) { :applied } else { :no_effect }
-    }
-
-    if outcome is :counted(days) { uncounted -= days }
-    outcomes.push((order, outcome))
-  }
-
-  outcomes
 }
