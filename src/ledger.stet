@@ -2,15 +2,17 @@
 part ledger_orders, ledger_spec, ledger_proofs
 
 import time { DayNumber }
-import ./attendance { Attendance, Reporting, judge }
-import ./court { Calendar, Closure, Court }
+import ./attendance { Reporting }
+import ./court { Calendar, Court }
 import ./court_orders { Order, Ruling, credit_counted, days_given, is_ordered, time_ordered }
 import ./custody_log { Logbook }
+import ./statuses {
+  Status, decide_status, spec_is_counted_on, spec_is_earning, spec_ordered_time, spec_status,
+  spec_status_if_due_at,
+}
 import ./weekends { Days, MinuteOfDay, Weekend }
 
 pub data Sentence { days: Days, days_per_block: Days, start: Weekend, reporting: Reporting }
-
-pub type Status = postponed(List<Closure>) | open(Attendance) | excused | restored
 
 pub data Block {
   weekend: Weekend,
@@ -49,58 +51,13 @@ pub type Ledger {
     @blocks[at].weekend.friday == @sentence.start.friday + 7 * at
   }
   claim (@blocks.size == 0) == (@days_by_credit == @sentence.days)
-  claim @blocks.size == 0 or is_earning_or_ahead(@blocks[@blocks.size - 1])
-  claim @days_by_credit + @blocks.count(is_earning_or_ahead) * @sentence.days_per_block
-    >= @sentence.days
-  claim @days_by_credit + (@blocks.count(is_earning_or_ahead) - 1) * @sentence.days_per_block
+  claim @blocks.size == 0 or is_counted_on(@blocks[@blocks.size - 1])
+  claim @days_by_credit + @blocks.count(is_counted_on) * @sentence.days_per_block >= @sentence.days
+  claim @days_by_credit + (@blocks.count(is_counted_on) - 1) * @sentence.days_per_block
     < @sentence.days
 
 // The sentence wouldn't be over by the end of the year 9999.
 pub data NeverEnds {}
-
-// Whether the projection counts on this block. It supposes that each one still ahead will be
-// served.
-fn Status.is_counted_on(self) -> Bool {
-  self is :open(:served | :in_custody | :scheduled) | :restored
-}
-
-fn Status.earns_days(self) -> Bool { self is :open(:served) | :restored }
-
-table status_by_order(seen: Attendance, has_restore: Bool, has_excuse: Bool) -> Status {
-  :late or :missed or :left_early or :no_release | true | _ => :restored
-  :late or :missed or :left_early or :scheduled | _ | true => :excused
-  _ | _ | _ => :open(seen)
-}
-
-fn open_status(
-  weekend: Weekend,
-  reporting: Reporting,
-  logbook: Logbook,
-  rulings: Set<Ruling>,
-) -> Status {
-  seen = judge(logbook.week(weekend), reporting)
-  status_by_order(seen, rulings.has(:restore(weekend)), rulings.has(:excuse(weekend)))
-}
-
-// Returns the weekend's status, and the ordered time if it was judged by that.
-fn status_of(
-  weekend: Weekend,
-  reporting: Reporting,
-  ordered_time: MinuteOfDay?,
-  logbook: Logbook,
-  rulings: Set<Ruling>,
-  calendar: Calendar,
-) -> (Status, MinuteOfDay?) {
-  closures = calendar.closures(weekend)
-  if not closures.is_empty() { return (:postponed(closures), none) }
-
-  // An earlier time could cost the block's days, which no order may do.
-  if ordered_time is some(minute) and minute >= reporting.time {
-    (open_status(weekend, Reporting { ..reporting, time: minute }, logbook, rulings), minute)
-  } else {
-    (open_status(weekend, reporting, logbook, rulings), none)
-  }
-}
 
 pub fn Ledger.tally(
   sentence: Sentence,
@@ -134,7 +91,8 @@ pub fn Ledger.tally(
     tried = Court.closures.calls
     is_past_last_day = sentence.start.friday + 7 * tried.size + 2 > weekends.last_day
     usable = tried.count(call => {
-      call.result == [] and is_usable(status_if_open(call.args.weekend, sentence, logbook, orders))
+      call.result == []
+        and spec_is_counted_on(spec_status(call.args.weekend, sentence.reporting, logbook, orders))
     })
 
     any asked in Court.open_weekends.calls {
@@ -160,9 +118,7 @@ pub fn Ledger.tally(
   spec open_at_start = open_left
   loop {
     invariant days_to_plan
-      == sentence.days
-        - days_by_credit
-        - blocks.count(is_earning_or_ahead) * sentence.days_per_block
+      == sentence.days - days_by_credit - blocks.count(is_counted_on) * sentence.days_per_block
     invariant days_served == days_by_credit + blocks.count(is_earning) * sentence.days_per_block
     invariant weekend.friday == sentence.start.friday + 7 * blocks.size
     invariant every at in 0..blocks.size {
@@ -175,8 +131,9 @@ pub fn Ledger.tally(
     invariant Court.closures.calls.map(call => call.args.weekend)
       == blocks.map(block => block.weekend)
     invariant Court.closures.calls.map(call => call.result != []) == blocks.map(is_postponed)
-    invariant blocks.count(is_earning_or_ahead) == Court.closures.calls.count(call => {
-      call.result == [] and is_usable(status_if_open(call.args.weekend, sentence, logbook, orders))
+    invariant blocks.count(is_counted_on) == Court.closures.calls.count(call => {
+      call.result == []
+        and spec_is_counted_on(spec_status(call.args.weekend, sentence.reporting, logbook, orders))
     })
 
     invariant open_left == open_at_start - Court.closures.calls.count(call => call.result == [])
@@ -184,14 +141,15 @@ pub fn Ledger.tally(
     // Without this, a closure that has no end would be followed a weekend at a time.
     if open_left < days_to_plan.ceil_div(sentence.days_per_block) { fail NeverEnds {} }
 
+    closures = calendar.closures(weekend)
     (status, ordered_time) =
-      status_of(weekend, sentence.reporting, times.get(weekend), logbook, rulings, calendar)
+      decide_status(weekend, closures, sentence.reporting, times.get(weekend), logbook, rulings)
     if status is not :postponed(_) { open_left -= 1 }
     if status.is_counted_on() { days_to_plan -= min(sentence.days_per_block, days_to_plan) }
 
     // The last block earns only what's left of the sentence.
     earnable = min(sentence.days_per_block, sentence.days - days_served)
-    earned = if status.earns_days() { earnable } else { 0 }
+    earned = if status.is_earning() { earnable } else { 0 }
     days_served += earned
     blocks.push(Block { weekend, status, earned, ordered_time })
 
@@ -208,7 +166,7 @@ pub fn Ledger.days_left(self) -> Int {
 
   // Nobody is called back once they're done, or has days left and no weekend to serve them on.
   claim (result == 0) == every block in @blocks {
-    if is_earning_or_ahead(block) { is_earning(block) }
+    if is_counted_on(block) { is_earning(block) }
   }
 
   @sentence.days - @days_served

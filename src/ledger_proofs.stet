@@ -27,14 +27,14 @@ pub proof fn order_never_lowers_days_served(
   if after.days_served < after.sentence.days {
     // An order can shorten the table. But an unfinished one has a block that's still ahead, and no
     // later weekend can have earned anything yet.
-    prove any block in after.blocks { is_earning_or_ahead(block) and not is_earning(block) }
+    prove any block in after.blocks { is_counted_on(block) and not is_earning(block) }
 
     prove every block in before.blocks {
       if is_earning(block) {
-        gives_days(status_if_open(block.weekend, after.sentence, logbook, after.orders))
+        spec_is_earning(spec_status(block.weekend, after.sentence.reporting, logbook, after.orders))
       }
     } by {
-      still_earns(block.weekend, after.sentence, logbook, before.orders, after.orders)
+      still_earns(block.weekend, after.sentence.reporting, logbook, before.orders, after.orders)
     }
 
     // So each row that earned before is still in the table, and still earns.
@@ -116,18 +116,17 @@ pub proof fn report_order_sets_one_weekend(
 pub proof fn ordered_time_forfeits_nothing(tally: Ledger, logbook: Logbook) {
   require is_judged_by(tally, logbook)
 
-  spec terms = tally.sentence
+  spec usual = tally.sentence.reporting
   claim every block in tally.blocks {
     if is_forfeited(block.status) {
-      is_forfeited(status_at(terms.reporting.time, block.weekend, terms, logbook, tally.orders))
+      is_forfeited(spec_status_if_due_at(usual.time, block.weekend, usual, logbook, tally.orders))
     }
   } by {
-    usual = terms.reporting.time
     later_time_costs_nothing(
-      usual,
-      block.ordered_time else usual,
+      usual.time,
+      block.ordered_time else usual.time,
       block.weekend,
-      terms,
+      usual,
       logbook,
       tally.orders,
     )
@@ -156,38 +155,38 @@ proof fn only_adds(before: [Order], after: [Order], added: Order, today: Int) {
 // More orders never cost an open weekend its days.
 proof fn still_earns(
   weekend: Weekend,
-  sentence: Sentence,
+  usual: Reporting,
   logbook: Logbook,
   before: [Order],
   after: [Order],
 ) {
   require every order in before { after.has(order) }
 
-  claim if gives_days(status_if_open(weekend, sentence, logbook, before)) {
-    gives_days(status_if_open(weekend, sentence, logbook, after))
+  claim if spec_is_earning(spec_status(weekend, usual, logbook, before)) {
+    spec_is_earning(spec_status(weekend, usual, logbook, after))
   }
 
-  earlier = time_if_open(weekend, sentence, logbook, before) else sentence.reporting.time
-  later = time_if_open(weekend, sentence, logbook, after) else sentence.reporting.time
-  later_time_costs_nothing(earlier, later, weekend, sentence, logbook, after)
+  earlier = spec_ordered_time(weekend, usual, logbook, before) else usual.time
+  later = spec_ordered_time(weekend, usual, logbook, after) else usual.time
+  later_time_costs_nothing(earlier, later, weekend, usual, logbook, after)
 }
 
 proof fn later_time_costs_nothing(
   earlier: MinuteOfDay,
   later: MinuteOfDay,
   weekend: Weekend,
-  sentence: Sentence,
+  usual: Reporting,
   logbook: Logbook,
   orders: [Order],
 ) {
   require earlier <= later
 
-  claim if gives_days(status_at(earlier, weekend, sentence, logbook, orders)) {
-    gives_days(status_at(later, weekend, sentence, logbook, orders))
+  claim if spec_is_earning(spec_status_if_due_at(earlier, weekend, usual, logbook, orders)) {
+    spec_is_earning(spec_status_if_due_at(later, weekend, usual, logbook, orders))
   }
 
-  claim if is_forfeited(status_at(later, weekend, sentence, logbook, orders)) {
-    is_forfeited(status_at(earlier, weekend, sentence, logbook, orders))
+  claim if is_forfeited(spec_status_if_due_at(later, weekend, usual, logbook, orders)) {
+    is_forfeited(spec_status_if_due_at(earlier, weekend, usual, logbook, orders))
   }
 }
 
@@ -195,13 +194,13 @@ proof fn later_time_costs_nothing(
 proof fn ends_no_later(a: Ledger, b: Ledger) {
   require a.sentence == b.sentence, a.days_by_credit == b.days_by_credit
   require every at in 0..min(a.blocks.size, b.blocks.size) {
-    is_earning_or_ahead(a.blocks[at]) == is_earning_or_ahead(b.blocks[at])
+    is_counted_on(a.blocks[at]) == is_counted_on(b.blocks[at])
   }
 
   claim a.blocks.size <= b.blocks.size
 
   if a.blocks.size > b.blocks.size {
-    count_within(b.blocks, a.blocks[..a.blocks.size - 1], is_earning_or_ahead)
+    count_within(b.blocks, a.blocks[..a.blocks.size - 1], is_counted_on)
   }
 }
 
