@@ -329,7 +329,7 @@ test "every yearly holiday closes its own day of every weekend, and no other" {
 fn counts_each_weekend(calendar: Calendar, first: Weekend, weeks: Int) -> Bool {
   var current = first
   for _ in 0..weeks {
-    next = current.next()
+    next = Weekend.starting(current.friday + 7)
     later = if next is some(after) { calendar.open_weekends(after) } else { 0 }
     own = if calendar.closures(current) == [] { 1 } else { 0 }
     if calendar.open_weekends(current) != own + later { return false }

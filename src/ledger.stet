@@ -3,6 +3,7 @@ part ledger_orders, ledger_spec, ledger_proofs
 
 import time { DayNumber }
 import ./attendance { Reporting }
+import ./calendar_walk { CalendarWalk }
 import ./court { Calendar, Court }
 import ./court_orders { Order, Ruling, credit_counted, days_given, is_ordered, time_ordered }
 import ./custody_log { Logbook }
@@ -56,9 +57,6 @@ pub type Ledger {
   claim @days_by_credit + (@blocks.count(is_counted_on) - 1) * @sentence.days_per_block
     < @sentence.days
 
-// The sentence wouldn't be over by the end of the year 9999.
-pub data NeverEnds {}
-
 pub fn Ledger.tally(
   sentence: Sentence,
   logbook: Logbook,
@@ -78,35 +76,18 @@ pub fn Ledger.tally(
 
   claim if succeeds { is_judged_by(result, logbook) }
 
-  // If it gives up, it skipped no weekend on the way.
+  // If it gives up, it skipped no weekend on the way, and the sentence can't be finished.
+  claim if fails { is_each_weekend_from(sentence.start, Court.closures.calls) }
   claim if fails {
-    every at, call in Court.closures.calls {
-      call.args.weekend.friday == sentence.start.friday + 7 * at
-    }
-  }
-
-  // Those that were open, and served, restored or still ahead, were too few for what credit leaves,
-  // even with all of the open weekends after them.
-  claim if fails {
-    tried = Court.closures.calls
-    is_past_last_day = sentence.start.friday + 7 * tried.size + 2 > weekends.last_day
-    usable = tried.count(call => {
-      call.result == []
-        and spec_is_counted_on(spec_status(call.args.weekend, sentence.reporting, logbook, orders))
-    })
-
-    any asked in Court.open_weekends.calls {
-      asked.args.first == sentence.start and asked.result is some(open) and {
-        untried = if is_past_last_day { 0 } else { open - tried.count(call => call.result == []) }
-        (usable + untried) * sentence.days_per_block
-          < sentence.days - orders.sum(order => days_given(order, logbook.now.day))
-      }
+    any Court.open_weekends(_, first) returned open_count {
+      first == sentence.start
+        and cannot_finish(sentence, logbook, orders, Court.closures.calls, open_count)
     }
   }
 
   today = logbook.now.day
   days_by_credit = credit_counted(orders, today, sentence.days)
-  var blocks = List<Block>(), weekend = sentence.start
+  var blocks = List<Block>()
   var days_served = days_by_credit, days_to_plan = sentence.days - days_by_credit
   if days_to_plan == 0 {
     return Ledger { sentence, orders, today, days_by_credit, blocks, days_served }
@@ -114,37 +95,31 @@ pub fn Ledger.tally(
 
   rulings = court_orders.rulings_in_force(orders, today)
   times = court_orders.check_in_times(orders, today)
-  var open_left: Int = calendar.open_weekends(sentence.start)
-  spec open_at_start = open_left
+  var walk = CalendarWalk.new(sentence.start, calendar)
+  spec open_count = walk.open_left
   loop {
     invariant days_to_plan
       == sentence.days - days_by_credit - blocks.count(is_counted_on) * sentence.days_per_block
     invariant days_served == days_by_credit + blocks.count(is_earning) * sentence.days_per_block
-    invariant weekend.friday == sentence.start.friday + 7 * blocks.size
+    invariant 0 < days_to_plan <= sentence.days - days_served
+    invariant walk.next_friday == sentence.start.friday + 7 * blocks.size
     invariant every at in 0..blocks.size {
       blocks[at].weekend.friday == sentence.start.friday + 7 * at
     }
 
     invariant every block in blocks { is_judged(block, sentence, logbook, orders) }
     invariant every block in blocks { fits_date(block, today) }
-    invariant 0 < days_to_plan <= sentence.days - days_served
     invariant Court.closures.calls.map(call => call.args.weekend)
       == blocks.map(block => block.weekend)
     invariant Court.closures.calls.map(call => call.result != []) == blocks.map(is_postponed)
-    invariant blocks.count(is_counted_on) == Court.closures.calls.count(call => {
-      call.result == []
-        and spec_is_counted_on(spec_status(call.args.weekend, sentence.reporting, logbook, orders))
-    })
+    invariant blocks.count(is_counted_on)
+      == counted_on_among(Court.closures.calls, sentence, logbook, orders)
+    invariant walk.open_left == open_count - open_among(Court.closures.calls)
 
-    invariant open_left == open_at_start - Court.closures.calls.count(call => call.result == [])
-
-    // Without this, a closure that has no end would be followed a weekend at a time.
-    if open_left < days_to_plan.ceil_div(sentence.days_per_block) { fail NeverEnds {} }
-
-    closures = calendar.closures(weekend)
+    (weekend, closures) = walk.step(calendar, days_to_plan.ceil_div(sentence.days_per_block))
+    prove weekend.friday == sentence.start.friday + 7 * blocks.size
     (status, ordered_time) =
       decide_status(weekend, closures, sentence.reporting, times.get(weekend), logbook, rulings)
-    if status is not :postponed(_) { open_left -= 1 }
     if status.is_counted_on() { days_to_plan -= min(sentence.days_per_block, days_to_plan) }
 
     // The last block earns only what's left of the sentence.
@@ -156,8 +131,6 @@ pub fn Ledger.tally(
     if days_to_plan == 0 {
       return Ledger { sentence, orders, today, days_by_credit, blocks, days_served }
     }
-
-    weekend = weekend.next() else fail NeverEnds {}
   }
 }
 

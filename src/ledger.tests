@@ -1,3 +1,4 @@
+import ./calendar_walk { NeverEnds }
 import ./custody_log { Entry }
 import ./helpers { at, check_in, credit, day, excuse, release, report_at, restore, weekend }
 

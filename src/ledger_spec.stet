@@ -23,6 +23,44 @@ spec fn is_judged_by(tally: Ledger, logbook: Logbook) -> Bool {
     and every block in tally.blocks { is_judged(block, tally.sentence, logbook, tally.orders) }
 }
 
+// One question to the calendar about a weekend, with its answer.
+type Lookup = CallOf<Court.closures>
+
+spec fn is_each_weekend_from(start: Weekend, tried: [Lookup]) -> Bool {
+  every at, lookup in tried { lookup.args.weekend.friday == start.friday + 7 * at }
+}
+
+spec fn open_among(tried: [Lookup]) -> Int { tried.count(lookup => lookup.result == []) }
+
+// How many of these weekends are open, and served, restored or still ahead.
+spec fn counted_on_among(
+  tried: [Lookup],
+  sentence: Sentence,
+  logbook: Logbook,
+  orders: [Order],
+) -> Int {
+  tried.count(lookup => {
+    lookup.result == []
+      and spec_is_counted_on(spec_status(lookup.args.weekend, sentence.reporting, logbook, orders))
+  })
+}
+
+// Whether the weekends tried give too few days for what credit leaves, even with all of the open
+// ones after them. The calendar counted `open_count` open weekends from the sentence's start.
+spec fn cannot_finish(
+  sentence: Sentence,
+  logbook: Logbook,
+  orders: [Order],
+  tried: [Lookup],
+  open_count: Int,
+) -> Bool {
+  is_past_last_day = sentence.start.friday + 7 * tried.size + 2 > weekends.last_day
+  untried = if is_past_last_day { 0 } else { open_count - open_among(tried) }
+  most_blocks = counted_on_among(tried, sentence, logbook, orders) + untried
+  credit = orders.sum(order => days_given(order, logbook.now.day))
+  credit + most_blocks * sentence.days_per_block < sentence.days
+}
+
 spec fn is_first_open_from(from: Int, weekend: Weekend, blocks: [Block]) -> Bool {
   from >= 0 and any to in from..blocks.size {
     blocks[to].weekend == weekend

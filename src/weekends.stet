@@ -65,8 +65,6 @@ pub fn Weekend.starting(day: Int) -> Weekend? {
 
 pub fn Weekend.sunday(self) -> DayNumber { @friday + 2 }
 
-pub fn Weekend.next(self) -> Weekend? { Weekend.starting(@friday + 7) }
-
 pub Weekend is Shown {
   fn text(self) -> Text { "{day_text(@friday)} to {day_text(@sunday())}" }
 }

@@ -7,8 +7,8 @@ test "a weekend starts on a Friday, and on no other day" (number: DayNumber) {
 
 test "weekends follow each other until the dates run out" {
   expect weekend("2027-12-31").text() == "2027-12-31 to 2028-01-02"
-  expect weekend("2027-12-31").next() == weekend("2028-01-07")
-  expect weekend("9999-12-24").next() is none
+  expect Weekend.starting(day("2027-12-31") + 7) == weekend("2028-01-07")
+  expect Weekend.starting(day("9999-12-24") + 7) is none
 }
 
 test "a week runs from Friday to Thursday" {
