@@ -4,6 +4,39 @@ import server/scenarios { CommandResult, run_command, start_command, write_file 
 import ./helpers { line_ends, on_one_line }
 import ./model { Decree, Instant, World, without_repeats }
 
+// Runs the scene on a machine that has the program, and this calendar in the file court.
+fn with_tool(calendar: Str, scene: fn()) {
+  scenarios.run(main, autostart: false, files: [("court", calendar.bytes)], scene)
+}
+
+const christmas = "holiday 12-25 Christmas Day\n"
+
+// This closes the weekend of January 22, 2027.
+const boiler_repairs = christmas + "closure 2027-01-20..2027-01-26 Boiler repairs\n"
+
+fn write_case(name: Str, days: Int, rest: Str) {
+  terms = "block-days 2\nstart 2027-01-08\nreport-time 18:00\ngrace-minutes 30"
+  write_file(name, "sentence-days {days}\n{terms}\n{rest}")
+}
+
+const served_weekend = "in 2027-01-08 17:55\nout 2027-01-10 18:00\n"
+
+fn run_as_of(now: Str, cases: Str, input: Str = "") -> CommandResult {
+  run_command("--calendar court --as-of {now} {cases}", input)
+}
+
+fn printed(stdout: Str) -> CommandResult { CommandResult { stdout } }
+
+fn refused(exit_code: u8, message: Str) -> CommandResult {
+  CommandResult { exit_code, stderr: "weekend-days: {message}\n" }
+}
+
+const malformed_order = "\"order\" takes a date, and then credit DAYS, excuse FRIDAY, restore FRIDAY or report FRIDAY HH:MM"
+
+const unquoted_reason =
+  "the reason may name more days: write a range, as in 2027-02-01..2027-02-14, "
+    + "or quote the reason, as in \"COVID-19\""
+
 const ann = """
   sentence-days 2
   block-days 2
@@ -29,26 +62,22 @@ const ann_report = """
 
 const options = "--calendar court --as-of 2027-01-07T09:00"
 
-fn with_tool(scene: fn()) {
-  files = [("court", "closure 2027-01-09 Flood\n"), ("ann", ann), ("bob", ann)]
-  scenarios.run(main, autostart: false, files: files.map(x => (x.0, x.1.bytes)), scene)
-}
-
-fn printed(stdout: Str) -> CommandResult { CommandResult { stdout } }
-
-fn refused(exit_code: u8, message: Str) -> CommandResult {
-  CommandResult { exit_code, stderr: "weekend-days: {message}\n" }
+fn with_ann_and_bob(scene: fn()) {
+  with_tool("closure 2027-01-09 Flood\n", () => {
+    for name in ["ann", "bob"] { write_file(name, ann) }
+    scene()
+  })
 }
 
 test "each case is reported in turn, from a file or standard input" with scenarios {
-  with_tool(() => {
+  with_ann_and_bob(() => {
     expect run_command("{options} bob - ann", input: ann)
       == CommandResult { stdout: "bob{ann_report}\nstandard input{ann_report}\nann{ann_report}" }
   })
 }
 
 test "a mistake in one case doesn't stop the next" with scenarios {
-  with_tool(() => {
+  with_ann_and_bob(() => {
     write_file("bob", "{ann}in 2027-01-08\n")
     message = "bob: line 6: \"in\" takes a date and a time, as in 2027-01-08 18:00"
     expect run_command("{options} bob ann")
@@ -57,7 +86,7 @@ test "a mistake in one case doesn't stop the next" with scenarios {
 }
 
 test "a case that can't be reported exits with 1" with scenarios {
-  with_tool(() => {
+  with_ann_and_bob(() => {
     expect run_command("{options} eve") == refused(1, "eve: no such file or folder")
     expect run_command("{options} -") == refused(1, "standard input: there's no sentence-days line")
     write_file("bob", "{ann}block-days 3\n")
@@ -75,7 +104,7 @@ test "a case that can't be reported exits with 1" with scenarios {
 }
 
 test "nothing is reported without a sound calendar" with scenarios {
-  with_tool(() => {
+  with_ann_and_bob(() => {
     expect run_command("--calendar none ann") == refused(2, "none: no such file or folder")
     write_file("court", "\nclosure 2027-01-09..2027-01-08\n")
     expect run_command("{options} ann")
@@ -90,7 +119,7 @@ test "nothing is reported without a sound calendar" with scenarios {
 }
 
 test "a second calendar is refused, and doesn't take the first one's place" with scenarios {
-  with_tool(() => {
+  with_ann_and_bob(() => {
     write_file("holidays", "holiday 12-25\n")
     expect run_command("{options} --calendar holidays ann")
       == refused(2, "--calendar was given twice (see --help)")
@@ -98,7 +127,7 @@ test "a second calendar is refused, and doesn't take the first one's place" with
 }
 
 test "a wrong command line exits with 2" with scenarios {
-  with_tool(() => {
+  with_ann_and_bob(() => {
     for arguments in ["ann", "--calendar court", "--calendar court --as-of 2027-01-07 ann"] {
       result = run_command(arguments)
       expect result.exit_code == 2 and result.stdout == ""
@@ -109,29 +138,15 @@ test "a wrong command line exits with 2" with scenarios {
 }
 
 test "a reader that goes away ends the tool with 141" with scenarios {
-  with_tool(() => {
+  with_ann_and_bob(() => {
     process = start_command("{options} ann")
     process.close_output()
     expect process.wait_for_exit(1m) == 141
   })
 }
 
-// Runs the command with the jail closed on the weekend of January 22.
-fn run_as_of(now: Str, cases: Str) -> CommandResult {
-  write_file(
-    "court",
-    "holiday 12-25 Christmas Day\nclosure 2027-01-20..2027-01-26 Boiler repairs\n",
-  )
-  run_command("--calendar court --as-of {now} {cases}")
-}
-
-fn write_case(name: Str, days: Int, rest: Str) {
-  terms = "block-days 2\nstart 2027-01-08\nreport-time 18:00\ngrace-minutes 30"
-  write_file(name, "sentence-days {days}\n{terms}\n{rest}")
-}
-
 test "each order takes effect from its own date" with scenarios {
-  with_tool(() => {
+  with_tool(boiler_repairs, () => {
     write_case("dana.txt", 10, """
       order 2027-01-27 excuse 2027-01-29 Surgery
       order 2027-01-19 restore 2027-01-15
@@ -188,7 +203,7 @@ test "each order takes effect from its own date" with scenarios {
 }
 
 test "an excuse leaves alone a block that's served, held or closed" with scenarios {
-  with_tool(() => {
+  with_tool(boiler_repairs, () => {
     write_case("eli.txt", 8, """
       order 2027-01-05 excuse 2027-01-15
       order 2027-01-05 excuse 2027-01-08
@@ -240,7 +255,7 @@ test "an excuse leaves alone a block that's served, held or closed" with scenari
 }
 
 test "two restores make up for a stay of more than a week" with scenarios {
-  with_tool(() => {
+  with_tool(boiler_repairs, () => {
     write_case("fay.txt", 3, """
       order 2027-01-19 restore 2027-01-15 Held over
       order 2027-01-19 restore 2027-01-08 Held over
@@ -270,7 +285,7 @@ test "two restores make up for a stay of more than a week" with scenarios {
 }
 
 test "credit makes some weekends, or all, unneeded" with scenarios {
-  with_tool(() => {
+  with_tool(boiler_repairs, () => {
     write_case("gus.txt", 5, """
       order 2027-01-28 credit 4
       in 2027-01-08 18:00
@@ -326,10 +341,8 @@ test "credit makes some weekends, or all, unneeded" with scenarios {
   })
 }
 
-const malformed_order = "\"order\" takes a date, and then credit DAYS, excuse FRIDAY, restore FRIDAY or report FRIDAY HH:MM"
-
 test "a bad order refuses its own case, and names the line" with scenarios {
-  with_tool(() => {
+  with_tool(boiler_repairs, () => {
     write_case("ivy.txt", 4, "order 2027-01-10 restore 2027-01-08\n")
     early = "ivy.txt: line 6: a restore has to be dated after its Sunday"
     expect run_as_of("2027-02-01T09:00", "ivy.txt") == refused(1, early)
@@ -360,7 +373,7 @@ test "a bad order refuses its own case, and names the line" with scenarios {
 }
 
 test "a check-in at the ordered time is served" with scenarios {
-  with_tool(() => {
+  with_tool(boiler_repairs, () => {
     write_case("dana.txt", 9, """
       order 2027-01-12 report 2027-01-15 21:00 Late shift
       in 2027-01-08 17:55
@@ -394,7 +407,7 @@ test "a check-in at the ordered time is served" with scenarios {
 }
 
 test "an ordered time has the same grace, and only on its own weekend" with scenarios {
-  with_tool(() => {
+  with_tool(boiler_repairs, () => {
     write_case("lee.txt", 6, """
       order 2027-01-05 report 2027-01-15 21:00
       order 2027-01-05 report 2027-01-08 21:00
@@ -430,7 +443,7 @@ test "an ordered time has the same grace, and only on its own weekend" with scen
 }
 
 test "a block waits until the ordered time's grace is over" with scenarios {
-  with_tool(() => {
+  with_tool(boiler_repairs, () => {
     write_case("waiting.txt", 6, """
       order 2027-01-15 report 2027-01-15 21:00
       in 2027-01-08 17:55
@@ -502,7 +515,7 @@ test "a block waits until the ordered time's grace is over" with scenarios {
 }
 
 test "a report order may be dated after its weekend" with scenarios {
-  with_tool(() => {
+  with_tool(boiler_repairs, () => {
     write_case("today.txt", 4, """
       order 2027-01-19 report 2027-01-15 21:00
       in 2027-01-08 17:55
@@ -553,7 +566,7 @@ test "a report order may be dated after its weekend" with scenarios {
 }
 
 test "report orders are listed after restores, and then by Friday" with scenarios {
-  with_tool(() => {
+  with_tool(boiler_repairs, () => {
     write_case("sam.txt", 8, """
       order 2027-01-19 report 2027-03-19 20:00
       order 2027-01-19 report 2027-01-29 19:00
@@ -594,10 +607,8 @@ test "report orders are listed after restores, and then by Friday" with scenario
   })
 }
 
-const served_weekend = "in 2027-01-08 17:55\nout 2027-01-10 18:00\n"
-
 test "a second report order for a Friday refuses its own case" with scenarios {
-  with_tool(() => {
+  with_tool(boiler_repairs, () => {
     orders = "order 2027-01-12 report 2027-01-15 21:00\norder 2027-01-13 report 2027-01-15 22:00\n"
     write_case("twice.txt", 2, served_weekend + orders)
     write_case("good.txt", 2, served_weekend)
@@ -620,7 +631,7 @@ test "a second report order for a Friday refuses its own case" with scenarios {
 }
 
 test "a report order needs a Friday and a time" with scenarios {
-  with_tool(() => {
+  with_tool(boiler_repairs, () => {
     order = "{served_weekend}order 2027-01-12 report"
     write_case("no-time.txt", 2, "{order} 2027-01-15 Late shift\n")
     write_case("bad-time.txt", 2, "{order} 2027-01-15 24:00\n")
@@ -631,37 +642,27 @@ test "a report order needs a Friday and a time" with scenarios {
   })
 }
 
-const unquoted_reason =
-  "the reason may name more days: write a range, as in 2027-02-01..2027-02-14, "
-    + "or quote the reason, as in \"COVID-19\""
-
-test "a calendar is refused at a reason that may name more days" with scenarios {
-  with_tool(() => {
+test "a calendar is refused at a reason that needs quotes" with scenarios {
+  (lines, number) = each(
+    ("closure 2027-01-20 Repairs Wed Jan 20 - Sun Jan 24\n", 2),
+    ("holiday 2027-03-26 Good Friday\nclosure 2027-01-20 Repairs to this Sunday\n", 3),
+  )
+  with_tool(christmas + lines, () => {
     write_case("dana.txt", 6, served_weekend)
-    command = "--calendar court --as-of 2027-02-01T09:00 dana.txt"
-    christmas = "holiday 12-25 Christmas Day\n"
-    write_file("court", "{christmas}closure 2027-01-20 Repairs Wed Jan 20 - Sun Jan 24\n")
-    expect run_command(command) == refused(2, "court: line 2: {unquoted_reason}")
-
-    holidays = "{christmas}holiday 2027-03-26 Good Friday\n"
-    write_file("court", "{holidays}closure 2027-01-20 Repairs to this Sunday\n")
-    expect run_command(command) == refused(2, "court: line 3: {unquoted_reason}")
+    expect run_as_of("2027-02-01T09:00", "dana.txt")
+      == refused(2, "court: line {number}: {unquoted_reason}")
   })
 }
 
 test "a plain or quoted reason is shown as it's written" with scenarios {
-  with_tool(() => {
-    write_file(
-      "court",
-      """
-        closure 2027-07-16 "Power off 9.00-17.00"
-        holiday 07-25 Emmett Till Day
-        closure 2027-07-28..2027-07-31 "Order of 2027-06-15"
-        closure 2027-08-07 Sunken floor
+  calendar = """
+    closure 2027-07-16 "Power off 9.00-17.00"
+    holiday 07-25 Emmett Till Day
+    closure 2027-07-28..2027-07-31 "Order of 2027-06-15"
+    closure 2027-08-07 Sunken floor
 
-        """,
-    )
-
+    """
+  with_tool(calendar, () => {
     write_file(
       "eli.txt",
       """
@@ -676,7 +677,7 @@ test "a plain or quoted reason is shown as it's written" with scenarios {
         """,
     )
 
-    expect run_command("--calendar court --as-of 2027-07-12T09:00 eli.txt") == printed("""
+    expect run_as_of("2027-07-12T09:00", "eli.txt") == printed("""
       eli.txt, as of 2027-07-12 09:00
       Sentence:      4 days, 2 for each block
       Check-in:      Friday 18:00, with 30 minutes of grace
@@ -696,14 +697,8 @@ test "a plain or quoted reason is shown as it's written" with scenarios {
   })
 }
 
-// Runs the command with the jail open until Christmas.
-fn run_all_open(now: Str, cases: Str) -> CommandResult {
-  write_file("court", "holiday 12-25 Christmas Day\n")
-  run_command("--calendar court --as-of {now} {cases}")
-}
-
 test "an order is refused if its reason begins with part of it" with scenarios {
-  with_tool(() => {
+  with_tool(christmas, () => {
     log = "in 2027-01-08 20:55\nout 2027-01-10 18:00\n"
     write_case("pm.txt", 6, "order 2027-01-05 report 2027-01-08 09:00 PM late shift\n{log}")
     write_case("dots.txt", 6, "order 2027-01-05 report 2027-01-08 09:00 p.m.\n")
@@ -740,13 +735,13 @@ test "an order is refused if its reason begins with part of it" with scenarios {
       Order of 2027-01-06: excuse 2027-01-15, applied (PM surgery)
 
       """
-    expect run_all_open("2027-01-11T09:00", "pm.txt dots.txt weeks.txt month.txt good.txt")
+    expect run_as_of("2027-01-11T09:00", "pm.txt dots.txt weeks.txt month.txt good.txt")
       == CommandResult { exit_code: 1, stdout, stderr }
   })
 }
 
 test "an earlier ordered time has no effect, even during its weekend" with scenarios {
-  with_tool(() => {
+  with_tool(christmas, () => {
     write_case("earlier.txt", 6, "order 2027-01-05 report 2027-01-08 16:00\nin 2027-01-08 17:55\n")
     write_case("late.txt", 6, """
       order 2027-01-05 report 2027-01-08 17:59
@@ -755,7 +750,7 @@ test "an earlier ordered time has no effect, even during its weekend" with scena
 
       """)
 
-    expect run_all_open("2027-01-09T09:00", "earlier.txt late.txt") == printed("""
+    expect run_as_of("2027-01-09T09:00", "earlier.txt late.txt") == printed("""
       earlier.txt, as of 2027-01-09 09:00
       Sentence:      6 days, 2 for each block
       Check-in:      Friday 18:00, with 30 minutes of grace
@@ -789,11 +784,11 @@ test "an earlier ordered time has no effect, even during its weekend" with scena
 }
 
 test "someone who's held over, and booked out and in at once, serves the block" with scenarios {
-  with_tool(() => {
+  with_tool(christmas, () => {
     second_weekend = "out 2027-01-15 18:00\nin 2027-01-15 18:00\nout 2027-01-17 18:00\n"
     write_case("held.txt", 6, "in 2027-01-08 17:55\n{second_weekend}")
     write_case("turned-away.txt", 6, served_weekend + second_weekend)
-    expect run_all_open("2027-01-18T09:00", "held.txt turned-away.txt") == printed("""
+    expect run_as_of("2027-01-18T09:00", "held.txt turned-away.txt") == printed("""
       held.txt, as of 2027-01-18 09:00
       Sentence:      6 days, 2 for each block
       Check-in:      Friday 18:00, with 30 minutes of grace
@@ -825,11 +820,11 @@ test "someone who's held over, and booked out and in at once, serves the block" 
 }
 
 test "a stay may begin before the first weekend, which still needs a check-in" with scenarios {
-  with_tool(() => {
+  with_tool(christmas, () => {
     thursday_to_sunday = "in 2027-01-07 23:50\nout 2027-01-10 18:00\n"
     write_case("thursday.txt", 6, "out 2027-01-08 18:00\nin 2027-01-08 18:00\n{thursday_to_sunday}")
     write_case("no-check-in.txt", 6, thursday_to_sunday)
-    expect run_all_open("2027-01-11T09:00", "thursday.txt no-check-in.txt") == printed("""
+    expect run_as_of("2027-01-11T09:00", "thursday.txt no-check-in.txt") == printed("""
       thursday.txt, as of 2027-01-11 09:00
       Sentence:      6 days, 2 for each block
       Check-in:      Friday 18:00, with 30 minutes of grace
@@ -863,11 +858,16 @@ test "a stay may begin before the first weekend, which still needs a check-in" w
 
 // Runs the command on a world, and returns its report with single spaces between the words.
 // `line_end` is what follows each line of both files.
-fn reported(world: World, now: Int, line_end: Str = "\n", orders: [Decree] = []) -> List<Text> {
+fn command_report(
+  world: World,
+  now: Int,
+  line_end: Str = "\n",
+  orders: [Decree] = [],
+) -> List<Text> {
   write_file("court", world.calendar_file().replace("\n", line_end))
   as_of = world.time(now).replace(" ", "T")
   input = world.case_file(orders).replace("\n", line_end)
-  result = run_command("--calendar court --as-of {as_of} -", input)
+  result = run_as_of(as_of, "-", input)
   expect result.exit_code == 0 and result.stderr == ""
   result.stdout.lines().map(line => line.words().list().join(" "))
 }
@@ -875,11 +875,11 @@ fn reported(world: World, now: Int, line_end: Str = "\n", orders: [Decree] = [])
 type WeekNumber = Int where 0 <= it < 8
 
 test "the report matches a simple model" (world: World, week: WeekNumber) with scenarios {
-  with_tool(() => {
+  with_tool("", () => {
     // Before the sentence, at each turn of one week, and after all that's logged.
     times = [-1] + Instant.all.map(instant => world.minute(week, instant))
     for now in times + [world.minute(world.weeks.size, :friday_start)] {
-      expect reported(world, now) == world.report(now)
+      expect command_report(world, now) == world.report(now)
     }
   })
 }
@@ -888,10 +888,10 @@ test "comments change no report, however lines end" (world: World, remark: Text)
   comment = on_one_line("#{remark}")
   now = world.minute(world.weeks.size, :friday_start)
   expected = world.report(now)
-  with_tool(() => {
+  with_tool("", () => {
     for end in line_ends {
-      expect reported(world, now, "\n{comment}{end}") == expected
-      expect reported(world, now, "{end}{comment}\n") == expected
+      expect command_report(world, now, "\n{comment}{end}") == expected
+      expect command_report(world, now, "{end}{comment}\n") == expected
     }
   })
 }
@@ -901,8 +901,8 @@ test "the projected finish is never on a closed weekend" (
   week: WeekNumber,
   instant: Instant,
 ) with scenarios {
-  with_tool(() => {
-    finish = reported(world, world.minute(week, instant))[5].words().get(2)
+  with_tool("", () => {
+    finish = command_report(world, world.minute(week, instant))[5].words().get(2)
     friday = Date.parse(finish else "") else panic("the report has no last weekend")
     expect world.closures((friday.day_number() - world.date(0).day_number()) / 7) == []
   })
@@ -925,9 +925,9 @@ test "a report with orders matches the model" (
   instant: Instant,
 ) with scenarios {
   orders = without_repeats(drawn)
-  with_tool(() => {
+  with_tool("", () => {
     for now in turning_points(world, orders) + [world.minute(week, instant)] {
-      expect reported(world, now, orders: orders) == world.report(now, orders)
+      expect command_report(world, now, orders: orders) == world.report(now, orders)
     }
   })
 }
@@ -955,10 +955,10 @@ test "every set of orders on two weekends matches the model" with scenarios {
   var sets: List<List<Decree>> = [[]]
   for order in possible { sets += sets.map(orders => orders + [order]) }
 
-  with_tool(() => {
+  with_tool("", () => {
     for orders in sets {
       for now in [world.minute(0, :deadline), world.minute(1, :monday_start)] {
-        expect reported(world, now, orders: orders) == world.report(now, orders)
+        expect command_report(world, now, orders: orders) == world.report(now, orders)
       }
     }
   })
@@ -983,11 +983,11 @@ test "a report order on each kind of weekend matches the model" with scenarios {
   excuse = Decree { grant: :excuse, week: 1, delay: 0, has_reason: false }
   restore = Decree { grant: :restore, week: 1, delay: 0, has_reason: false }
   other_orders: List<List<Decree>> = [[], [excuse], [restore], [restore, excuse]]
-  with_tool(() => {
+  with_tool("", () => {
     for others in other_orders {
       orders = [report_order] + others
       for now in Instant.all.map(instant => world.minute(1, instant)) {
-        expect reported(world, now, orders: orders) == world.report(now, orders)
+        expect command_report(world, now, orders: orders) == world.report(now, orders)
       }
     }
   })
@@ -1005,10 +1005,10 @@ test "adding an order never lowers days served" (
 ) with scenarios {
   orders = without_repeats(drawn)
   now = world.minute(week, instant)
-  with_tool(() => {
+  with_tool("", () => {
     served = List.filled_by(
       orders.size + 1,
-      size => days_served(reported(world, now, orders: orders[..size])),
+      size => days_served(command_report(world, now, orders: orders[..size])),
     )
     expect served.is_sorted() and served.all(days => days <= world.days)
   })
@@ -1017,13 +1017,13 @@ test "adding an order never lowers days served" (
 test "before its date, an order only adds its own line" (world: World, drawn: Decrees)
     with scenarios {
   orders = without_repeats(drawn)
-  with_tool(() => {
+  with_tool("", () => {
     for order in orders {
       eve = order.day() * 24 * 60 - 1
-      var lines = reported(world, eve, orders: orders)
+      var lines = command_report(world, eve, orders: orders)
       lines.retain(line => not line.contains("not yet in force"))
       expect lines
-        == reported(world, eve, orders: orders.filter(other => other.day() < order.day()))
+        == command_report(world, eve, orders: orders.filter(other => other.day() < order.day()))
     }
   })
 }
@@ -1034,8 +1034,8 @@ test "a block that's forfeited stays so as its weekend goes on" (drawn: World, s
   world = World { ..drawn, weeks: [each(model.weeks_of_each_kind())] }
   orders = [Decree { grant: :report(shift), week: 0, delay: -1, has_reason: false }]
   times = Instant.all.map(instant => world.minute(0, instant)).sorted()
-  with_tool(() => {
-    first_rows = times.map(now => reported(world, now, orders: orders)[8])
+  with_tool("", () => {
+    first_rows = times.map(now => command_report(world, now, orders: orders)[8])
     expect first_rows.map(row => row.contains("forfeited")).is_sorted()
   })
 }
