@@ -16,7 +16,7 @@ pub fn write_case(name: Str, days: Int, rest: Str) {
   write_file(name, "sentence-days {days}\n{terms}\n{rest}")
 }
 
-const served_weekend = "in 2027-01-08 17:55\nout 2027-01-10 18:00\n"
+pub const served_weekend = "in 2027-01-08 17:55\nout 2027-01-10 18:00\n"
 
 pub fn run_as_of(now: Str, cases: Str, input: Str = "") -> CommandResult {
   run_command("--calendar court --as-of {now} {cases}", input)
@@ -24,11 +24,11 @@ pub fn run_as_of(now: Str, cases: Str, input: Str = "") -> CommandResult {
 
 pub fn printed(stdout: Str) -> CommandResult { CommandResult { stdout } }
 
-fn refused(exit_code: u8, message: Str) -> CommandResult {
+pub fn refused(exit_code: u8, message: Str) -> CommandResult {
   CommandResult { exit_code, stderr: "weekend-days: {message}\n" }
 }
 
-const malformed_order = "\"order\" takes a date, and then credit DAYS, excuse FRIDAY, restore FRIDAY or report FRIDAY HH:MM"
+pub const malformed_order = "\"order\" takes a date, and then credit DAYS, excuse FRIDAY, restore FRIDAY or report FRIDAY HH:MM"
 
 const unquoted_reason =
   "the reason may name more days: write a range, as in 2027-02-01..2027-02-14, "
@@ -142,268 +142,6 @@ test "a reader that goes away ends the tool with 141" with scenarios {
   })
 }
 
-test "each order takes effect from its own date" with scenarios {
-  with_tool(boiler_repairs, () => {
-    write_case("dana.txt", 10, """
-      order 2027-01-27 excuse 2027-01-29 Surgery
-      order 2027-01-19 restore 2027-01-15
-      order 2027-01-04 credit 3 Held on arrest, 2026-11-02 through 2026-11-04
-      in 2027-01-08 17:55
-      out 2027-01-10 18:00
-      in 2027-01-15 18:42
-      out 2027-01-17 18:00
-
-      """)
-
-    expect run_as_of("2027-02-01T09:00", "dana.txt") == printed("""
-      dana.txt, as of 2027-02-01 09:00
-      Sentence:      10 days, 2 for each block
-      Check-in:      Friday 18:00, with 30 minutes of grace
-      Days served:   7 (3 by credit)
-      Days left:     3
-      Last weekend:  2027-02-12 to 2027-02-14 (projected)
-
-      Friday      Status                   Days  Details
-      2027-01-08  served                      2  in Fri 17:55, out Sun 18:00
-      2027-01-15  restored                    2  in Fri 18:42, out Sun 18:00
-      2027-01-22  postponed to 2027-01-29     0  closure: Boiler repairs
-      2027-01-29  excused                     0
-      2027-02-05  scheduled                   0
-      2027-02-12  scheduled                   0
-      Order of 2027-01-04: credit 3, counted 3 (Held on arrest, 2026-11-02 through 2026-11-04)
-      Order of 2027-01-19: restore 2027-01-15, applied
-      Order of 2027-01-27: excuse 2027-01-29, applied (Surgery)
-
-      """)
-
-    expect run_as_of("2027-01-18T23:59", "dana.txt") == printed("""
-      dana.txt, as of 2027-01-18 23:59
-      Sentence:      10 days, 2 for each block
-      Check-in:      Friday 18:00, with 30 minutes of grace
-      Days served:   5 (3 by credit)
-      Days left:     5
-      Last weekend:  2027-02-12 to 2027-02-14 (projected)
-
-      Friday      Status                   Days  Details
-      2027-01-08  served                      2  in Fri 17:55, out Sun 18:00
-      2027-01-15  forfeited, late             0  in Fri 18:42, out Sun 18:00
-      2027-01-22  postponed to 2027-01-29     0  closure: Boiler repairs
-      2027-01-29  scheduled                   0
-      2027-02-05  scheduled                   0
-      2027-02-12  scheduled                   0
-      Order of 2027-01-04: credit 3, counted 3 (Held on arrest, 2026-11-02 through 2026-11-04)
-      Order of 2027-01-19: restore 2027-01-15, not yet in force
-      Order of 2027-01-27: excuse 2027-01-29, not yet in force (Surgery)
-
-      """)
-  })
-}
-
-test "an excuse leaves alone a block that's served, held or closed" with scenarios {
-  with_tool(boiler_repairs, () => {
-    write_case("eli.txt", 8, """
-      order 2027-01-05 excuse 2027-01-15
-      order 2027-01-05 excuse 2027-01-08
-      order 2027-01-25 restore 2027-01-22
-      order 2027-01-25 excuse 2027-01-22
-      order 2027-02-01 excuse 2027-01-29 Taken to hospital
-      order 2027-02-01 excuse 2027-02-05
-      order 2027-02-01 excuse 2027-02-12
-      order 2027-02-01 excuse 2027-06-04
-      in 2027-01-08 18:00
-      out 2027-01-10 18:00
-      in 2027-01-15 18:00
-      in 2027-01-22 18:00
-      out 2027-01-24 18:00
-      in 2027-01-29 18:00
-      out 2027-01-30 03:00
-      in 2027-02-05 18:10
-
-      """)
-
-    expect run_as_of("2027-02-05T20:00", "eli.txt") == printed("""
-      eli.txt, as of 2027-02-05 20:00
-      Sentence:      8 days, 2 for each block
-      Check-in:      Friday 18:00, with 30 minutes of grace
-      Days served:   2
-      Days left:     6
-      Last weekend:  2027-02-26 to 2027-02-28 (projected)
-
-      Friday      Status                   Days  Details
-      2027-01-08  served                      2  in Fri 18:00, out Sun 18:00
-      2027-01-15  no release logged           0  in Fri 18:00
-      2027-01-22  postponed to 2027-01-29     0  closure: Boiler repairs, in Fri 18:00, out Sun 18:00
-      2027-01-29  excused                     0  in Fri 18:00, out Sat 03:00
-      2027-02-05  in custody                  0  in Fri 18:10
-      2027-02-12  excused                     0
-      2027-02-19  scheduled                   0
-      2027-02-26  scheduled                   0
-      Order of 2027-01-05: excuse 2027-01-08, no effect
-      Order of 2027-01-05: excuse 2027-01-15, no effect
-      Order of 2027-01-25: excuse 2027-01-22, no effect
-      Order of 2027-01-25: restore 2027-01-22, no effect
-      Order of 2027-02-01: excuse 2027-01-29, applied (Taken to hospital)
-      Order of 2027-02-01: excuse 2027-02-05, no effect
-      Order of 2027-02-01: excuse 2027-02-12, applied
-      Order of 2027-02-01: excuse 2027-06-04, no effect
-
-      """)
-  })
-}
-
-test "two restores make up for a stay of more than a week" with scenarios {
-  with_tool(boiler_repairs, () => {
-    write_case("fay.txt", 3, """
-      order 2027-01-19 restore 2027-01-15 Held over
-      order 2027-01-19 restore 2027-01-08 Held over
-      order 2027-01-19 excuse 2027-01-15
-      in 2027-01-08 17:55
-      out 2027-01-17 18:00
-
-      """)
-
-    expect run_as_of("2027-01-19T00:00", "fay.txt") == printed("""
-      fay.txt, as of 2027-01-19 00:00
-      Sentence:      3 days, 2 for each block
-      Check-in:      Friday 18:00, with 30 minutes of grace
-      Days served:   3
-      Days left:     0
-      Last weekend:  2027-01-15 to 2027-01-17 (complete)
-
-      Friday      Status    Days  Details
-      2027-01-08  restored     2  in Fri 17:55
-      2027-01-15  restored     1  out Sun 18:00
-      Order of 2027-01-19: excuse 2027-01-15, no effect
-      Order of 2027-01-19: restore 2027-01-08, applied (Held over)
-      Order of 2027-01-19: restore 2027-01-15, applied (Held over)
-
-      """)
-  })
-}
-
-test "credit makes some weekends, or all, unneeded" with scenarios {
-  with_tool(boiler_repairs, () => {
-    write_case("gus.txt", 5, """
-      order 2027-01-28 credit 4
-      in 2027-01-08 18:00
-      out 2027-01-10 18:00
-      in 2027-01-15 18:00
-      out 2027-01-17 18:00
-
-      """)
-
-    write_case("hal.txt", 4, """
-      order 2027-01-13 credit 1
-      order 2027-01-12 credit 5 Treatment
-      order 2027-01-04 credit 1
-      order 2027-01-12 excuse 2027-01-15
-      in 2027-01-01 18:00
-      in 2027-01-08 18:00
-      out 2027-01-10 18:00
-      in 2027-02-05 18:00
-
-      """)
-
-    expect run_as_of("2027-02-01T09:00", "gus.txt hal.txt") == printed("""
-      gus.txt, as of 2027-02-01 09:00
-      Sentence:      5 days, 2 for each block
-      Check-in:      Friday 18:00, with 30 minutes of grace
-      Days served:   5 (4 by credit)
-      Days left:     0
-      Last weekend:  2027-01-08 to 2027-01-10 (complete)
-
-      Friday      Status  Days  Details
-      2027-01-08  served     1  in Fri 18:00, out Sun 18:00
-      Order of 2027-01-28: credit 4, counted 4
-      Not counted: in 2027-01-15 18:00 is after the last weekend
-      Not counted: out 2027-01-17 18:00 is after the last weekend
-
-      hal.txt, as of 2027-02-01 09:00
-      Sentence:      4 days, 2 for each block
-      Check-in:      Friday 18:00, with 30 minutes of grace
-      Days served:   4 (4 by credit)
-      Days left:     0
-      Last weekend:  none (complete)
-
-      Order of 2027-01-04: credit 1, counted 1
-      Order of 2027-01-12: credit 5, counted 3 (Treatment)
-      Order of 2027-01-12: excuse 2027-01-15, no effect
-      Order of 2027-01-13: credit 1, counted 0
-      Not counted: in 2027-01-01 18:00 is before the first weekend
-      Not counted: in 2027-01-08 18:00 is not needed
-      Not counted: out 2027-01-10 18:00 is not needed
-      Not counted: in 2027-02-05 18:00 is after the time of this report
-
-      """)
-  })
-}
-
-test "a bad order refuses its own case, and names the line" with scenarios {
-  with_tool(boiler_repairs, () => {
-    write_case("ivy.txt", 4, "order 2027-01-10 restore 2027-01-08\n")
-    early = "ivy.txt: line 6: a restore has to be dated after its Sunday"
-    expect run_as_of("2027-02-01T09:00", "ivy.txt") == refused(1, early)
-
-    write_case("jo.txt", 4, "order 2027-01-04 credit 1 Arrest\norder 2027-01-04 credit 2\n")
-    write_case("kim.txt", 3, "order 2027-01-04 credit 1\n")
-    twice = "jo.txt: line 7: there's already a credit dated 2027-01-04"
-    kim_report = """
-      kim.txt, as of 2027-01-07 09:00
-      Sentence:      3 days, 2 for each block
-      Check-in:      Friday 18:00, with 30 minutes of grace
-      Days served:   1 (1 by credit)
-      Days left:     2
-      Last weekend:  2027-01-08 to 2027-01-10 (projected)
-
-      Friday      Status     Days  Details
-      2027-01-08  scheduled     0
-      Order of 2027-01-04: credit 1, counted 1
-
-      """
-    expect run_as_of("2027-01-07T09:00", "jo.txt kim.txt")
-      == CommandResult { ..refused(1, twice), stdout: kim_report }
-
-    write_case("lee.txt", 4, "order 2027-01-04 excuse 2027-01-09\n")
-    saturday = "lee.txt: line 6: {malformed_order}"
-    expect run_as_of("2027-02-01T09:00", "lee.txt") == refused(1, saturday)
-  })
-}
-
-test "a second report order for a Friday refuses its own case" with scenarios {
-  with_tool(boiler_repairs, () => {
-    orders = "order 2027-01-12 report 2027-01-15 21:00\norder 2027-01-13 report 2027-01-15 22:00\n"
-    write_case("twice.txt", 2, served_weekend + orders)
-    write_case("good.txt", 2, served_weekend)
-    twice = "twice.txt: line 9: there's already an order to report 2027-01-15"
-    good_report = """
-      good.txt, as of 2027-02-01 09:00
-      Sentence:      2 days, 2 for each block
-      Check-in:      Friday 18:00, with 30 minutes of grace
-      Days served:   2
-      Days left:     0
-      Last weekend:  2027-01-08 to 2027-01-10 (complete)
-
-      Friday      Status  Days  Details
-      2027-01-08  served     2  in Fri 17:55, out Sun 18:00
-
-      """
-    expect run_as_of("2027-02-01T09:00", "twice.txt good.txt")
-      == CommandResult { ..refused(1, twice), stdout: good_report }
-  })
-}
-
-test "a report order needs a Friday and a time" with scenarios {
-  with_tool(boiler_repairs, () => {
-    order = "{served_weekend}order 2027-01-12 report"
-    write_case("no-time.txt", 2, "{order} 2027-01-15 Late shift\n")
-    write_case("bad-time.txt", 2, "{order} 2027-01-15 24:00\n")
-    write_case("saturday.txt", 2, "{order} 2027-01-16 21:00\n")
-    names = ["no-time.txt", "bad-time.txt", "saturday.txt"]
-    stderr = names.map(name => "weekend-days: {name}: line 8: {malformed_order}\n").join("")
-    expect run_as_of("2027-02-01T09:00", names.join(" ")) == CommandResult { exit_code: 1, stderr }
-  })
-}
-
 test "a calendar is refused at a reason that needs quotes" with scenarios {
   (lines, number) = each(
     ("closure 2027-01-20 Repairs Wed Jan 20 - Sun Jan 24\n", 2),
@@ -456,49 +194,6 @@ test "a plain or quoted reason is shown as it's written" with scenarios {
       2027-08-13  scheduled                   0
 
       """)
-  })
-}
-
-test "an order is refused if its reason begins with part of it" with scenarios {
-  with_tool(christmas, () => {
-    log = "in 2027-01-08 20:55\nout 2027-01-10 18:00\n"
-    write_case("pm.txt", 6, "order 2027-01-05 report 2027-01-08 09:00 PM late shift\n{log}")
-    write_case("dots.txt", 6, "order 2027-01-05 report 2027-01-08 09:00 p.m.\n")
-    write_case("weeks.txt", 6, "order 2027-01-04 credit 2 weeks\n")
-    write_case("month.txt", 6, "order 2027-01-04 credit 1 Month in treatment\n")
-    write_case("good.txt", 6, """
-      order 2027-01-04 credit 2 days held last week
-      order 2027-01-05 report 2027-01-08 21:00 Amended hours
-      order 2027-01-06 excuse 2027-01-15 PM surgery
-      {log}
-      """)
-
-    stderr = """
-      weekend-days: pm.txt: line 6: use the 24-hour clock, as in 21:00, and not am or pm
-      weekend-days: dots.txt: line 6: use the 24-hour clock, as in 21:00, and not am or pm
-      weekend-days: weeks.txt: line 6: use days for a credit, and not weeks or months
-      weekend-days: month.txt: line 6: use days for a credit, and not weeks or months
-
-      """
-    stdout = """
-      good.txt, as of 2027-01-11 09:00
-      Sentence:      6 days, 2 for each block
-      Check-in:      Friday 18:00, with 30 minutes of grace
-      Days served:   4 (2 by credit)
-      Days left:     2
-      Last weekend:  2027-01-22 to 2027-01-24 (projected)
-
-      Friday      Status     Days  Details
-      2027-01-08  served        2  in Fri 20:55, out Sun 18:00
-      2027-01-15  excused       0
-      2027-01-22  scheduled     0
-      Order of 2027-01-04: credit 2, counted 2 (days held last week)
-      Order of 2027-01-05: report 2027-01-08 21:00, applied (Amended hours)
-      Order of 2027-01-06: excuse 2027-01-15, applied (PM surgery)
-
-      """
-    expect run_as_of("2027-01-11T09:00", "pm.txt dots.txt weeks.txt month.txt good.txt")
-      == CommandResult { exit_code: 1, stdout, stderr }
   })
 }
 
