@@ -1,4 +1,5 @@
-// These tests run the real main, and the real Go calendar, on a simulated machine.
+// The command line and the exit codes. These tests run the real main, and the real Go calendar, on
+// a simulated machine. So do those in main_*.tests, which share the helpers that come first here.
 import server/scenarios { CommandResult, run_command, start_command, write_file }
 
 // Runs the scene on a machine that has the program, and this calendar in the file court.
@@ -30,7 +31,7 @@ pub fn refused(exit_code: u8, message: Str) -> CommandResult {
 
 pub const malformed_order = "\"order\" takes a date, and then credit DAYS, excuse FRIDAY, restore FRIDAY or report FRIDAY HH:MM"
 
-const unquoted_reason =
+pub const unquoted_reason =
   "the reason may name more days: write a range, as in 2027-02-01..2027-02-14, "
     + "or quote the reason, as in \"COVID-19\""
 
@@ -139,133 +140,5 @@ test "a reader that goes away ends the tool with 141" with scenarios {
     process = start_command("{options} ann")
     process.close_output()
     expect process.wait_for_exit(1m) == 141
-  })
-}
-
-test "a calendar is refused at a reason that needs quotes" with scenarios {
-  (lines, number) = each(
-    ("closure 2027-01-20 Repairs Wed Jan 20 - Sun Jan 24\n", 2),
-    ("holiday 2027-03-26 Good Friday\nclosure 2027-01-20 Repairs to this Sunday\n", 3),
-  )
-  with_tool(christmas + lines, () => {
-    write_case("dana.txt", 6, served_weekend)
-    expect run_as_of("2027-02-01T09:00", "dana.txt")
-      == refused(2, "court: line {number}: {unquoted_reason}")
-  })
-}
-
-test "a plain or quoted reason is shown as it's written" with scenarios {
-  calendar = """
-    closure 2027-07-16 "Power off 9.00-17.00"
-    holiday 07-25 Emmett Till Day
-    closure 2027-07-28..2027-07-31 "Order of 2027-06-15"
-    closure 2027-08-07 Sunken floor
-
-    """
-  with_tool(calendar, () => {
-    write_file(
-      "eli.txt",
-      """
-        sentence-days 4
-        block-days 2
-        start 2027-07-09
-        report-time 18:00
-        grace-minutes 30
-        in 2027-07-09 17:55
-        out 2027-07-11 18:00
-
-        """,
-    )
-
-    expect run_as_of("2027-07-12T09:00", "eli.txt") == printed("""
-      eli.txt, as of 2027-07-12 09:00
-      Sentence:      4 days, 2 for each block
-      Check-in:      Friday 18:00, with 30 minutes of grace
-      Days served:   2
-      Days left:     2
-      Last weekend:  2027-08-13 to 2027-08-15 (projected)
-
-      Friday      Status                   Days  Details
-      2027-07-09  served                      2  in Fri 17:55, out Sun 18:00
-      2027-07-16  postponed to 2027-08-13     0  closure: "Power off 9.00-17.00"
-      2027-07-23  postponed to 2027-08-13     0  holiday: Emmett Till Day
-      2027-07-30  postponed to 2027-08-13     0  closure: "Order of 2027-06-15"
-      2027-08-06  postponed to 2027-08-13     0  closure: Sunken floor
-      2027-08-13  scheduled                   0
-
-      """)
-  })
-}
-
-test "someone who's held over, and booked out and in at once, serves the block" with scenarios {
-  with_tool(christmas, () => {
-    second_weekend = "out 2027-01-15 18:00\nin 2027-01-15 18:00\nout 2027-01-17 18:00\n"
-    write_case("held.txt", 6, "in 2027-01-08 17:55\n{second_weekend}")
-    write_case("turned-away.txt", 6, served_weekend + second_weekend)
-    expect run_as_of("2027-01-18T09:00", "held.txt turned-away.txt") == printed("""
-      held.txt, as of 2027-01-18 09:00
-      Sentence:      6 days, 2 for each block
-      Check-in:      Friday 18:00, with 30 minutes of grace
-      Days served:   2
-      Days left:     4
-      Last weekend:  2027-01-29 to 2027-01-31 (projected)
-
-      Friday      Status             Days  Details
-      2027-01-08  no release logged     0  in Fri 17:55
-      2027-01-15  served                2  out Fri 18:00, in Fri 18:00, out Sun 18:00
-      2027-01-22  scheduled             0
-      2027-01-29  scheduled             0
-
-      turned-away.txt, as of 2027-01-18 09:00
-      Sentence:      6 days, 2 for each block
-      Check-in:      Friday 18:00, with 30 minutes of grace
-      Days served:   2
-      Days left:     4
-      Last weekend:  2027-01-29 to 2027-01-31 (projected)
-
-      Friday      Status                 Days  Details
-      2027-01-08  served                    2  in Fri 17:55, out Sun 18:00
-      2027-01-15  forfeited, left early     0  out Fri 18:00, in Fri 18:00, out Sun 18:00
-      2027-01-22  scheduled                 0
-      2027-01-29  scheduled                 0
-
-      """)
-  })
-}
-
-test "a stay may begin before the first weekend, which still needs a check-in" with scenarios {
-  with_tool(christmas, () => {
-    thursday_to_sunday = "in 2027-01-07 23:50\nout 2027-01-10 18:00\n"
-    write_case("thursday.txt", 6, "out 2027-01-08 18:00\nin 2027-01-08 18:00\n{thursday_to_sunday}")
-    write_case("no-check-in.txt", 6, thursday_to_sunday)
-    expect run_as_of("2027-01-11T09:00", "thursday.txt no-check-in.txt") == printed("""
-      thursday.txt, as of 2027-01-11 09:00
-      Sentence:      6 days, 2 for each block
-      Check-in:      Friday 18:00, with 30 minutes of grace
-      Days served:   2
-      Days left:     4
-      Last weekend:  2027-01-22 to 2027-01-24 (projected)
-
-      Friday      Status     Days  Details
-      2027-01-08  served        2  out Fri 18:00, in Fri 18:00, out Sun 18:00
-      2027-01-15  scheduled     0
-      2027-01-22  scheduled     0
-      Not counted: in 2027-01-07 23:50 is before the first weekend
-
-      no-check-in.txt, as of 2027-01-11 09:00
-      Sentence:      6 days, 2 for each block
-      Check-in:      Friday 18:00, with 30 minutes of grace
-      Days served:   0
-      Days left:     6
-      Last weekend:  2027-01-29 to 2027-01-31 (projected)
-
-      Friday      Status                  Days  Details
-      2027-01-08  forfeited, no check-in     0  out Sun 18:00
-      2027-01-15  scheduled                  0
-      2027-01-22  scheduled                  0
-      2027-01-29  scheduled                  0
-      Not counted: in 2027-01-07 23:50 is before the first weekend
-
-      """)
   })
 }
