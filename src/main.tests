@@ -83,6 +83,35 @@ test "a mistake in one case doesn't stop the next" with scenarios {
   })
 }
 
+test "each case that can't be reported gets its own message" with scenarios {
+  with_tool(christmas, () => {
+    terms = "block-days 2\nstart 2027-01-08\nreport-time 18:00\n"
+    log = "in 2027-01-08 18:00\nout 2027-01-10 18:00\n"
+    write_file("no-grace.txt", "sentence-days 2\n{terms}")
+    write_file("good.txt", "sentence-days 1\n{terms}grace-minutes 1\n{log}")
+    stderr = """
+      weekend-days: no-grace.txt: there's no grace-minutes line
+      weekend-days: absent.txt: no such file or folder
+
+      """
+    stdout = """
+      good.txt, as of 2027-01-10 17:59
+      Sentence:      1 day, 2 for each block
+      Check-in:      Friday 18:00, with 1 minute of grace
+      Days served:   0
+      Days left:     1
+      Last weekend:  2027-01-08 to 2027-01-10 (projected)
+
+      Friday      Status      Days  Details
+      2027-01-08  in custody     0  in Fri 18:00
+      Not counted: out 2027-01-10 18:00 is after the time of this report
+
+      """
+    expect run_as_of("2027-01-10T17:59", "no-grace.txt absent.txt good.txt")
+      == CommandResult { exit_code: 1, stdout, stderr }
+  })
+}
+
 test "a case that can't be reported exits with 1" with scenarios {
   with_ann_and_bob(() => {
     expect run_command("{options} eve") == refused(1, "eve: no such file or folder")
