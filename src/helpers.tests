@@ -1,8 +1,11 @@
-// Short ways for tests to write dates, times, log entries, orders and lines.
+// Short ways for tests to write dates, times, log entries, orders, ledgers and lines.
 import time { DayNumber }
 import unicode
+import ./attendance { Reporting }
+import ./court { Calendar }
 import ./court_orders { Order }
-import ./custody_log { Entry }
+import ./custody_log { Entry, Logbook }
+import ./ledger { Ledger, Sentence }
 import ./weekends { Days, WallTime, Weekend }
 
 pub fn day(text: Str) -> DayNumber { weekends.parse_day(text) else panic("that's not a date") }
@@ -32,6 +35,20 @@ pub fn restore(date: Str, friday: Str) -> Order {
 pub fn report_at(date: Str, friday: Str, clock: Str) -> Order {
   minute = weekends.parse_minute(clock) else panic("that's not a time")
   Order { date: day(date), ruling: :report(weekend(friday), minute), reason: "" }
+}
+
+// Tallies a sentence of two days a block, with the grace time ending at 18:30.
+pub fn tallied(
+  days: Days,
+  entries: [Entry],
+  now: Str,
+  closed: Str = "",
+  start: Str = "2027-01-08",
+  orders: [Order] = [],
+) -> Ledger {
+  reporting = Reporting { time: 18 * 60, grace: 30 }
+  sentence = Sentence { days, days_per_block: 2, start: weekend(start), reporting }
+  Ledger.tally(sentence, Logbook.new(entries, at(now)), orders, Calendar.load(closed))
 }
 
 // All that Unicode counts as the end of a line.

@@ -1,22 +1,12 @@
 import ./calendar_walk { NeverEnds }
 import ./custody_log { Entry }
-import ./helpers { at, check_in, credit, day, excuse, release, report_at, restore, weekend }
-
-// Tallies a sentence of two days a block, with the grace time ending at 18:30.
-fn tallied(
-  days: Days,
-  entries: [Entry],
-  now: Str,
-  closed: Str = "",
-  start: Str = "2027-01-08",
-  orders: [Order] = [],
-) -> Ledger {
-  reporting = Reporting { time: 18 * 60, grace: 30 }
-  sentence = Sentence { days, days_per_block: 2, start: weekend(start), reporting }
-  Ledger.tally(sentence, Logbook.new(entries, at(now)), orders, Calendar.load(closed))
-}
+import ./helpers { check_in, credit, day, excuse, release, report_at, restore, tallied, weekend }
 
 fn Ledger.earnings(self) -> List<Int> { @blocks.map(block => block.earned) }
+
+fn Ledger.statuses(self) -> List<Status> { @blocks.map(block => block.status) }
+
+fn Ledger.effects(self) -> List<Outcome> { @outcomes().map(each => each.1) }
 
 // A log of the weekends of January 8, 15 and 22, with the second check-in at this time.
 fn three_weekends(second_check_in: Str) -> List<Entry> {
@@ -32,7 +22,7 @@ fn three_weekends(second_check_in: Str) -> List<Entry> {
 
 test "a sentence that hasn't begun is all scheduled" {
   ledger = tallied(5, [], "2027-01-07 09:00")
-  expect ledger.blocks.map(block => block.status) == List.filled(3, Status.open(:scheduled))
+  expect ledger.statuses() == List.filled(3, Status.open(:scheduled))
   expect ledger.days_served == 0 and ledger.days_left() == 5
   expect ledger.last_weekend() == weekend("2027-01-22")
 }
@@ -169,7 +159,7 @@ test "credits count earliest first, up to the sentence, however large they are" 
   huge = Int.max_value()
   orders = [credit("2027-01-06", huge), credit("2027-01-05", huge), credit("2027-01-04", 1)]
   ledger = tallied(4, [], "2027-01-07 09:00", orders: orders)
-  expect ledger.outcomes().map(each => each.1) == [:counted(1), :counted(3), :counted(0)]
+  expect ledger.effects() == [:counted(1), :counted(3), :counted(0)]
   expect ledger.days_served == 4 and ledger.blocks == [] and ledger.last_weekend() is none
 }
 
@@ -195,25 +185,25 @@ test "a postponed block is due on the next open weekend, even an excused one" {
   orders = [excuse("2027-01-04", "2027-01-08"), excuse("2027-01-04", "2027-01-15")]
   ledger = tallied(2, [], "2027-01-07 09:00", "holiday 01-09", orders: orders)
   expect ledger.due_weekends() == ["2027-01-15", "2027-01-15", "2027-01-22"].map(weekend)
-  expect ledger.outcomes().map(each => each.1) == [:no_effect, :applied]
+  expect ledger.effects() == [:no_effect, :applied]
 }
 
 test "an excuse of a Friday that isn't in the table has no effect" {
   outside = excuse("2027-01-04", each("2027-01-01", "2027-01-22"))
   orders = [excuse("2027-01-03", "2027-01-08"), outside]
   ledger = tallied(2, [], "2027-01-07 09:00", orders: orders)
-  expect ledger.outcomes().map(each => each.1) == [:applied, :no_effect]
+  expect ledger.effects() == [:applied, :no_effect]
 }
 
 test "a restore outranks an excuse, from its own date" {
   orders = [restore("2027-01-26", "2027-01-15"), excuse("2027-01-18", "2027-01-15")]
   before = tallied(5, three_weekends("18:31"), "2027-01-25 23:59", orders: orders)
   expect before.earnings() == [2, 0, 2, 0]
-  expect before.outcomes().map(each => each.1) == [:applied, :not_yet_in_force]
+  expect before.effects() == [:applied, :not_yet_in_force]
 
   after = tallied(5, three_weekends("18:31"), "2027-01-26 00:00", orders: orders)
   expect after.earnings() == [2, 2, 1] and after.blocks[1].status == :restored
-  expect after.outcomes().map(each => each.1) == [:no_effect, :applied]
+  expect after.effects() == [:no_effect, :applied]
 }
 
 test "a restore gives back any forfeited block, or one with no release" {
@@ -234,12 +224,8 @@ test "a restore has no effect on a weekend that's served, closed or not in the t
     ["01-01", "01-08", "01-15", "01-29"].map(friday => restore("2027-02-01", "2027-{friday}"))
   ledger = tallied(4, three_weekends("18:31"), "2027-02-01 09:00", "holiday 01-17", orders: orders)
   expect ledger.earnings() == [2, 0, 2]
-  expect ledger.outcomes().all(each => each.1 is :no_effect)
+  expect ledger.effects().all(effect => effect is :no_effect)
 }
-
-fn Ledger.statuses(self) -> List<Status> { @blocks.map(block => block.status) }
-
-fn Ledger.effects(self) -> List<Outcome> { @outcomes().map(each => each.1) }
 
 test "a report order moves its weekend's check-in time, with the same grace" {
   orders = [report_at(each("2027-01-12", "2027-01-16", "2027-01-25"), "2027-01-15", "21:00")]

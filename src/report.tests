@@ -1,11 +1,9 @@
 import ./attendance { Reporting, judge }
-import ./court { Calendar }
-import ./helpers { at, check_in, credit, excuse, release, weekend }
-import ./ledger { Sentence }
+import ./helpers { at, check_in, credit, excuse, release, tallied, weekend }
 import ./model { Instant, Logged }
 import ./weekends { Days, WallTime }
 
-fn reported(
+fn report_text(
   days: Days,
   entries: [Entry],
   now: Str,
@@ -13,10 +11,8 @@ fn reported(
   title: Str = "dana",
   orders: [Order] = [],
 ) -> Text {
-  reporting = Reporting { time: 18 * 60, grace: 30 }
-  sentence = Sentence { days, days_per_block: 2, start: weekend("2027-01-08"), reporting }
-  logbook = Logbook.new(entries, at(now))
-  write(title, Ledger.tally(sentence, logbook, orders, Calendar.load(closed)), logbook, entries)
+  tally = tallied(days, entries, now, closed, orders: orders)
+  write(title, tally, Logbook.new(entries, at(now)), entries)
 }
 
 test "every status has its row, with what it rests on" {
@@ -31,7 +27,7 @@ test "every status has its row, with what it rests on" {
     check_in("2027-02-26 18:00"),
   ]
   closed = "closure 2027-01-24..2027-01-29 Roof repairs\nholiday 01-31"
-  expect reported(5, entries, "2027-02-27 09:00", closed) == """
+  expect report_text(5, entries, "2027-02-27 09:00", closed) == """
     dana, as of 2027-02-27 09:00
     Sentence:      5 days, 2 for each block
     Check-in:      Friday 18:00, with 30 minutes of grace
@@ -61,7 +57,7 @@ test "entries that are in no block are listed" {
     check_in("2027-01-15 00:00"),
     release("2072-01-17 18:00"),
   ]
-  expect reported(1, entries, "2027-02-01 09:00") == """
+  expect report_text(1, entries, "2027-02-01 09:00") == """
     dana, as of 2027-02-01 09:00
     Sentence:      1 day, 2 for each block
     Check-in:      Friday 18:00, with 30 minutes of grace
@@ -90,7 +86,7 @@ test "an excuse changes only a block that's scheduled or forfeited, and rows kee
   ]
   fridays = ["02-19", "02-12", "02-05", "01-29", "01-22", "01-15", "01-08"]
   orders = fridays.map(friday => excuse("2027-02-13", "2027-{friday}")) + [credit("2027-02-13", 1)]
-  expect reported(6, entries, "2027-02-13 09:00", orders: orders) == """
+  expect report_text(6, entries, "2027-02-13 09:00", orders: orders) == """
     dana, as of 2027-02-13 09:00
     Sentence:      6 days, 2 for each block
     Check-in:      Friday 18:00, with 30 minutes of grace
@@ -123,7 +119,7 @@ test "a sentence that credit covers has no table, and needs none of its entries"
   entries =
     ["2027-01-07", "2027-01-08", "2027-01-29", "2027-02-05"].map(date => check_in("{date} 18:00"))
   orders = [credit("2027-02-02", 1), credit("2027-02-01", 5, "Treatment"), credit("2027-01-04", 1)]
-  expect reported(4, entries, "2027-02-01 09:00", orders: orders) == """
+  expect report_text(4, entries, "2027-02-01 09:00", orders: orders) == """
     dana, as of 2027-02-01 09:00
     Sentence:      4 days, 2 for each block
     Check-in:      Friday 18:00, with 30 minutes of grace
@@ -144,7 +140,7 @@ test "a sentence that credit covers has no table, and needs none of its entries"
 
 test "a reason or a file's name can't send commands to the terminal" {
   orders = [credit("2027-02-01", 1, "\u{1b}[2J")]
-  text = reported(1, [], "2027-01-07 09:00", "holiday 01-08 \"\u{1b}[2J\"", "\u{1b}[2J", orders)
+  text = report_text(1, [], "2027-01-07 09:00", "holiday 01-08 \"\u{1b}[2J\"", "\u{1b}[2J", orders)
   expect not text.has(0x1b) and text.count("[2J") == 3
 }
 
