@@ -1,5 +1,7 @@
 import ./custody_log { Movement }
 import ./helpers { at, check_in, release, weekend }
+import ./model { Instant, Logged }
+import ./report { attendance_text }
 
 // Judges the weekend of January 8 to 10, on which the grace time ends at 18:30.
 fn judged(entries: [Entry], now: Str = "2027-02-01 09:00") -> Attendance {
@@ -114,4 +116,43 @@ test "the log's order and its repeats don't matter" (movements: List<(Movement, 
 
   expect judged(entries.reversed() + entries)
     == judged(entries.sorted_by(each => each.at.minutes()))
+}
+
+fn minutes_into(start: Weekend, minutes: Int) -> WallTime {
+  WallTime { day: start.friday + minutes.floor_div(24 * 60), minute: minutes.floor_mod(24 * 60) }
+}
+
+// Random logs seldom have two entries in one minute, so this tries every log that can be made of a
+// few times, as of each of them. Two of the times are in the weeks before.
+test "every small log gets the status that the model gives it" {
+  asked = weekend("2027-01-08")
+  reporting = Reporting { time: 18 * 60, grace: 30 }
+  deadline = 18 * 60 + 30
+  instants: List<Instant> = [
+    :friday_start,
+    :just_in_time,
+    :deadline,
+    :just_late,
+    :sunday_start,
+    :monday_start,
+  ]
+  minutes = instants.map(instant => instant.minute(deadline))
+  now = each(minutes)
+  var logs: List<List<Logged>> = [[]]
+  for minute in [-14 * 24 * 60, -1] + minutes.filter(minute => minute <= now) {
+    for is_check_in in [true, false] {
+      logs += logs.map(log => log + [Logged { is_check_in, minute }])
+    }
+  }
+
+  for log in logs {
+    entries = log.map(entry => Entry {
+      movement: if entry.is_check_in { :check_in } else { :release },
+      at: minutes_into(asked, entry.minute),
+    })
+
+    logbook = Logbook.new(entries, minutes_into(asked, now))
+    seen = judge(logbook.week(asked), reporting)
+    expect attendance_text(seen) == model.status(log, deadline, now)
+  }
 }

@@ -8,7 +8,7 @@ import ./custody_log { Entry, Logbook }
 import ./ledger { Block, Ledger, Outcome }
 import ./weekends { Weekend, day_text, friday_of, minute_text }
 
-table attendance_text(seen: Attendance) -> Str {
+pub table attendance_text(seen: Attendance) -> Str {
   :served     => "served"
   :late       => "forfeited, late"
   :missed     => "forfeited, no check-in"

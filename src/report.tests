@@ -1,7 +1,5 @@
-import ./attendance { Reporting, judge }
-import ./helpers { at, check_in, credit, excuse, release, tallied, weekend }
-import ./model { Instant, Logged }
-import ./weekends { Days, WallTime }
+import ./helpers { at, check_in, credit, excuse, release, tallied }
+import ./weekends { Days }
 
 fn report_text(
   days: Days,
@@ -142,43 +140,4 @@ test "a reason or a file's name can't send commands to the terminal" {
   orders = [credit("2027-02-01", 1, "\u{1b}[2J")]
   text = report_text(1, [], "2027-01-07 09:00", "holiday 01-08 \"\u{1b}[2J\"", "\u{1b}[2J", orders)
   expect not text.has(0x1b) and text.count("[2J") == 3
-}
-
-// Random logs seldom have two entries in one minute, so this tries every log that can be made of a
-// few times, as of each of them. Two of the times are in the weeks before.
-test "every small log gets the status that the model gives it" {
-  asked = weekend("2027-01-08")
-  reporting = Reporting { time: 18 * 60, grace: 30 }
-  deadline = 18 * 60 + 30
-  instants: List<Instant> = [
-    :friday_start,
-    :just_in_time,
-    :deadline,
-    :just_late,
-    :sunday_start,
-    :monday_start,
-  ]
-  minutes = instants.map(instant => instant.minute(deadline))
-  now = each(minutes)
-  var logs: List<List<Logged>> = [[]]
-  for minute in [-14 * 24 * 60, -1] + minutes.filter(minute => minute <= now) {
-    for is_check_in in [true, false] {
-      logs += logs.map(log => log + [Logged { is_check_in, minute }])
-    }
-  }
-
-  for log in logs {
-    entries = log.map(entry => Entry {
-      movement: if entry.is_check_in { :check_in } else { :release },
-      at: minutes_into(asked, entry.minute),
-    })
-
-    logbook = Logbook.new(entries, minutes_into(asked, now))
-    seen = judge(logbook.week(asked), reporting)
-    expect attendance_text(seen) == model.status(log, deadline, now)
-  }
-}
-
-fn minutes_into(start: Weekend, minutes: Int) -> WallTime {
-  WallTime { day: start.friday + minutes.floor_div(24 * 60), minute: minutes.floor_mod(24 * 60) }
 }
