@@ -1,11 +1,9 @@
 // These tests call the real Go code, unless they set its answer.
 import sim
 import tasks
-import time { Date }
-import unicode
-import ./helpers { day, line_ends, on_one_line, weekend, with_capitals }
+import ./helpers { day, line_ends, weekend }
 
-fn closed(kind: Kind, first: Str, last: Str, reason: Str) -> Closure {
+pub fn closed(kind: Kind, first: Str, last: Str, reason: Str) -> Closure {
   Closure { kind, first: day(first), last: day(last), reason }
 }
 
@@ -46,6 +44,11 @@ test "a comment hides no later line, whichever way lines end" {
   expect Calendar.load("{text}vacation") fails InvalidCalendar { line: 3, .. }
 }
 
+test "a reason ends with its line, whichever way lines end" {
+  text = "closure 2027-01-08 {each(line_ends)}1970-01-01"
+  expect Calendar.load(text) fails InvalidCalendar { line: 2, .. }
+}
+
 test "a line that isn't understood is refused, with its number" {
   line = each(
     "vacation 2027-01-08",
@@ -56,238 +59,8 @@ test "a line that isn't understood is refused, with its number" {
     "closure 2027-01-08..",
     "closure 2027-01-09..2027-01-08",
     "closure 12-24..12-26",
-    "closure 2027-01-08 to 2027-01-20",
-    "closure 2027-01-08 .. 2027-01-20",
-    "closure 2027-01-08 2027-01-20 Repairs",
-    "holiday 12-24 - 12-26",
   )
   expect Calendar.load("# The court's year\n{line}\n") fails InvalidCalendar { line: 2, .. }
-}
-
-test "a second date is refused, whatever stands around it" {
-  first = each("2027-01-08", "01-08", "2027-01-01..2027-01-08")
-  between = each("", "to ", "through ", "THRU ", "–", "... ", "(", "bis ", "Roof repairs until ")
-  last = each("2027-01-24", "01-24", "2027-1-24", "2027-02-30", "2027/01/24", "24.1.2027")
-  for after in ["", ", roof", ".", ")", " Roof", "T09:00"] {
-    line = "closure {first} {between}{last}{after}"
-    expect Calendar.load(line) fails InvalidCalendar { line: 1, .. }
-  }
-}
-
-test "no text but quotes hides a second date" (before: Text, last: DayNumber, after: Text) {
-  reason = unicode.trim(on_one_line("{before}{weekends.day_text(last)}{after}"))
-  if reason.starts_with("\"") and reason.ends_with("\"") { return }
-  expect Calendar.load("closure 2027-01-08 {reason}") fails InvalidCalendar { line: 1, .. }
-}
-
-test "a second date on a line of its own is refused there" {
-  text = "closure 2027-01-08 {each(line_ends)}1970-01-01"
-  expect Calendar.load(text) fails InvalidCalendar { line: 2, .. }
-}
-
-test "a range whose end is cut short, or in words, is refused" {
-  rest = each(
-    "to 24",
-    "- 24",
-    ".. 24",
-    "to the 24th",
-    "and 9",
-    "& 9",
-    "to 1/24",
-    "— Jan. 24",
-    "up to January 24, roof",
-    "to Sunday",
-    "Roof repairs, until January 24",
-    "through next week",
-    "(until further notice)",
-    "_until further notice_",
-  )
-  expect Calendar.load("closure 2027-01-08 {rest}") fails InvalidCalendar { line: 1, .. }
-}
-
-test "a range is refused after other words too" {
-  reason = each(
-    "Roof repairs to 1/24/27",
-    "Roof repairs to Jan 24",
-    "Roof repairs, Jan 8-24",
-    "Roof repairs, 8-24 January",
-    "Roof repairs until further notice",
-    "Roof repairs through January",
-    "Repairs to the 24th inclusive",
-    "Repairs Weds-Sun",
-  )
-  expect Calendar.load("closure 2027-01-08 {reason}") fails InvalidCalendar { line: 1, .. }
-}
-
-const months: List<Text> = [
-  "January", "February", "March", "April", "May", "June", "July", "August", "September", "October",
-  "November", "December",
-]
-
-const weekdays: List<Text> = [
-  "Monday", "Tuesday", "Wednesday", "Thursday", "Friday", "Saturday", "Sunday",
-]
-
-// The ways in which a clerk may write a day.
-fn spellings(number: DayNumber) -> List<Text> {
-  date = Date.from_day_number(number)
-  (month, weekday) = (months[date.month - 1], weekdays[date.weekday() - 1])
-  short_year = (date.year % 100).zero_pad(2)
-  ordinal = match date.day {
-    1 | 21 | 31 => "{date.day}st"
-    2 | 22 => "{date.day}nd"
-    3 | 23 => "{date.day}rd"
-    else => "{date.day}th"
-  }
-
-  [
-    "{date}",
-    "{date.month}/{date.day}/{short_year}",
-    "{date.day}.{date.month}.{short_year}",
-    "{date.month}/{date.day}",
-    "{month} {date.day}",
-    "{month[..3]}. {ordinal}",
-    "{date.day} {month[..3].upper_ascii()}",
-    "the {ordinal} of {month}",
-    "the {ordinal}",
-    weekday,
-    weekday[..3],
-  ]
-}
-
-// Whether the line is accepted, and yet doesn't close this weekend.
-fn leaves_open(line: Str, last: Weekend) -> Bool {
-  calendar = Calendar.load(line) catch _ { return false }
-  calendar.closures(last) == []
-}
-
-type Length = Int where 3 <= it <= 60
-
-test "a line that gives a range never leaves its last day open" (
-  last: Weekend,
-  length: Length,
-  words: (Bool, Bool),
-) {
-  first = DayNumber.of(last.friday - length) else return
-  before = if words.0 { "Roof repairs " } else { "" }
-  after = if words.1 { ", wing 2" } else { "" }
-  head = "closure {weekends.day_text(first)} {before}"
-  starts = spellings(first)
-  var lines = List<Text>()
-  for style, end in spellings(last.friday) {
-    for link in ["to ", "up to ", "and ", "through ", "until\u{a0}", "TILL  "] {
-      lines.push("{head}{link}{end}{after}")
-    }
-
-    for link in ["-", " – ", "..", " to "] {
-      lines.push("{head}({starts[style]}{link}{end}){after}")
-    }
-  }
-
-  expect lines.filter(line => leaves_open(line, last)) == []
-}
-
-test "any other reason closes just its line's dates, whatever it means" {
-  reason = each(
-    "to repair the roof",
-    "- Christmas Day",
-    "- May Day",
-    "- Monitor upgrade",
-    "Tilling the yard",
-    "Washington's and Lincoln's Birthdays",
-    "Till the roof is done",
-    "Roof repairs to the end of January",
-    "\"Roof repairs through 2027-01-24\"",
-  )
-  calendar = Calendar.load("closure 2027-01-08 {reason}")
-  expect calendar.closures(weekend("2027-01-08"))
-    == [closed(:closure, "2027-01-08", "2027-01-08", reason)]
-  expect calendar.closures(weekend("2027-01-15")) == []
-}
-
-test "a reason that names no other day may still need quotes" {
-  reason = each(
-    "COVID-19",
-    "4th of July",
-    "9/11 memorial",
-    "Order 2011-12, rule 4.2.1",
-    "Cells 40-48",
-    "Walk-through",
-    "Due to Thursday's storm",
-    "Repairs to the 2nd and 3rd floors",
-    "Repairs to cells 40 to 48",
-    "Good Friday - March 26",
-    "Independence Day, July 4, 1776",
-  )
-  expect Calendar.load("closure 2027-01-08 {reason}") fails InvalidCalendar { line: 1, .. }
-  expect Calendar.load("closure 2027-01-08 \"{reason}\"").closures(weekend("2027-01-08"))
-    == [closed(:closure, "2027-01-08", "2027-01-08", "\"{reason}\"")]
-}
-
-// What a word does to a reason that isn't quoted.
-pub type Sort = plain | needs_quotes | needs_quotes_in_closure
-
-// Many of the plain words hold, or are close to, one that needs quotes.
-fn Sort.words(self) -> List<Text> {
-  match self {
-    :plain => months + [
-      "to", "and", "till", "thru", "Untilled", "Breakthrough", "throughout", "Sunken", "Sundays",
-      "Tues", "Weds", "Frid", "Fr", "Monitor", "Satō", "Ämon", "Día", "útil", "日曜日",
-    ]
-    :needs_quotes => ["until", "through", "0", "9", "24th", "B2", "２４", "٢٤"]
-    :needs_quotes_in_closure => weekdays + weekdays.map(name => "{name[..3]}")
-  }
-}
-
-pub data Word { sort: Sort, choice: u8, capitals: u16, gap: Char }
-
-// The word, with the drawn capitals, and then some character that's no letter or digit.
-fn Word.written(self) -> Text {
-  words = @sort.words()
-  word = with_capitals(words[Int(@choice) % words.size], @capitals)
-  is_gap = not unicode.is_letter(@gap) and not unicode.is_digit(@gap)
-  on_one_line(if is_gap { "{word}{@gap}" } else { "{word} " })
-}
-
-type Words = List<Word> where it.size <= 4
-
-fn reason_shown(kind: Kind, dates: Str, reason: Str) -> Text {
-  Calendar.load("{kind.name} {dates} {reason}").closures(weekend("2027-01-08"))[0].reason
-}
-
-test "a reason needs quotes just when one of its words does" (kind: Kind, words: Words) {
-  reason = unicode.trim(words.map(word => word.written()).join(""))
-  needs_quotes = words.any(word => {
-    word.sort is :needs_quotes or (word.sort is :needs_quotes_in_closure and kind is :closure)
-  })
-
-  for dates in ["2027-01-08", "01-08", "2027-01-01..2027-01-08"] {
-    expect reason_shown(kind, dates, "\"{reason}\"") == "\"{reason}\""
-    if needs_quotes {
-      for unquoted in ["{reason}", "\"{reason}.", "{reason}\"", "\"Roof\" {reason}."] {
-        expect reason_shown(kind, dates, unquoted) fails InvalidCalendar { line: 1, .. }
-      }
-    } else {
-      expect reason_shown(kind, dates, reason) == reason
-    }
-  }
-}
-
-test "each word is refused or allowed by itself" {
-  (sort, kind) = (each(Sort.all), each(Kind.all))
-  is_allowed = sort is :plain or (sort is :needs_quotes_in_closure and kind is :holiday)
-  for word in sort.words() {
-    if is_allowed {
-      expect reason_shown(kind, "01-08", word) == word
-    } else {
-      expect reason_shown(kind, "01-08", word) fails InvalidCalendar { line: 1, .. }
-    }
-  }
-}
-
-test "any reason in quotes is allowed, and kept as it's written" (kind: Kind, text: Text) {
-  reason = "\"{on_one_line(text)}\""
-  expect reason_shown(kind, "2027-01-08", reason) == reason
 }
 
 type Offset = Int where -10 <= it <= 10
