@@ -200,36 +200,35 @@ test "an excuse or a restore acts on the status that the ordered time gives" {
   expect late.blocks[1].status == status and late.effects() == [:applied, :applied]
 }
 
-test "an earlier time doesn't take a served block away, whenever it's ordered" {
-  orders = [report_at(each("2027-01-12", "2027-01-25"), "2027-01-15", "16:00")]
-  others: List<List<Order>> = [[], [excuse("2027-01-25", "2027-01-15")]]
-  ledger = tallied(6, three_weekends("17:55"), "2027-01-25 09:00", orders: each(others) + orders)
-  expect ledger.statuses() == List.filled(3, Status.open(:served)) and ledger.days_served == 6
-  expect ledger.effects().all(effect => effect is :no_effect)
+// Each time here is earlier than the case's 18:00.
+fn earlier_time(date: Str) -> Order {
+  report_at(date, "2027-01-15", each("00:30", "16:00", "17:59"))
 }
 
-test "an earlier time doesn't turn being sent away and coming back into leaving early" {
-  entries = three_weekends("17:55") + [check_in("2027-01-15 10:00"), release("2027-01-15 10:05")]
-  orders = [report_at("2027-01-12", "2027-01-15", "16:00")]
-  ledger = tallied(6, entries, "2027-01-25 09:00", orders: orders)
-  expect ledger.earnings() == [2, 2, 2] and ledger.effects() == [:no_effect]
-}
-
-test "an earlier time has no effect, even where it would cost no days" {
-  (arrival, now, status) = each(
-    ("16:30", "2027-01-25 09:00", Status.open(:served)),
-    ("18:31", "2027-01-25 09:00", Status.open(:late)),
-    ("17:55", "2027-01-15 16:31", Status.open(:scheduled)),
-    ("17:55", "2027-01-17 17:59", Status.open(:in_custody)),
+test "a time that's earlier than the case's has no effect, whatever the log says" {
+  sent_away = [check_in("2027-01-15 10:00"), release("2027-01-15 10:05")]
+  (entries, now, status) = each(
+    (three_weekends("16:30"), "2027-01-25 09:00", Status.open(:served)),
+    (three_weekends("17:55") + sent_away, "2027-01-25 09:00", Status.open(:served)),
+    (three_weekends("18:31"), "2027-01-25 09:00", Status.open(:late)),
+    (three_weekends("17:55"), "2027-01-15 16:31", Status.open(:scheduled)),
+    (three_weekends("17:55"), "2027-01-17 17:59", Status.open(:in_custody)),
   )
-  orders = [report_at("2027-01-12", "2027-01-15", each("00:30", "16:00", "17:59"))]
-  ledger = tallied(6, three_weekends(arrival), now, orders: orders)
+  ledger = tallied(6, entries, now, orders: [earlier_time("2027-01-12")])
   expect ledger.blocks[1].status == status and ledger.effects() == [:no_effect]
+  expect ledger.blocks == tallied(6, entries, now).blocks
+  if status is :open(:served) { expect ledger.earnings() == [2, 2, 2] }
 }
 
-test "an earlier time leaves a restore nothing to give back" {
-  orders = [report_at("2027-01-12", "2027-01-15", "16:00"), restore("2027-01-19", "2027-01-15")]
+test "a time that's earlier than the case's has no effect, whatever its date or the other orders" {
+  others: List<List<Order>> = [
+    [],
+    [excuse("2027-01-25", "2027-01-15")],
+    [restore("2027-01-19", "2027-01-15")],
+  ]
+  orders = each(others) + [earlier_time(each("2027-01-12", "2027-01-25"))]
   ledger = tallied(6, three_weekends("17:55"), "2027-01-25 09:00", orders: orders)
-  expect ledger.blocks[1].status == :open(:served) and ledger.earnings() == [2, 2, 2]
-  expect ledger.effects() == [:no_effect, :no_effect]
+  expect ledger.statuses() == List.filled(3, Status.open(:served))
+  expect ledger.earnings() == [2, 2, 2] and ledger.days_served == 6
+  expect ledger.effects() == List.filled(orders.size, Outcome.no_effect)
 }
