@@ -20,24 +20,54 @@ type Closure struct {
 	Reason      string
 }
 
+// A monthDay is a date with no year.
+type monthDay struct {
+	month time.Month
+	day   int
+}
+
+func monthDayOf(date time.Time) monthDay {
+	_, month, day := date.Date()
+	return monthDay{month, day}
+}
+
 // annual is a day that's closed in every year that has it.
 type annual struct {
 	kind   Kind
-	month  time.Month
-	day    int
+	on     monthDay
 	reason string
 }
 
 // A Calendar doesn't change once it's parsed, so any number of goroutines may ask it at once.
 type Calendar struct {
-	dated          []Closure
-	annual         []annual
-	closedWeekends []int // worked out from those two
+	dated  []Closure
+	annual []annual
+
+	// An index of the two lists above, so that weekends can be counted without a search of each.
+	// It must have a weekend just when search finds a closure on it. If one were missing, a closed
+	// weekend would be forfeited, and one too many could refuse a sentence that fits. So a new kind
+	// of line has to be taught to both search and findClosedWeekends.
+	closed closedWeekends
 }
 
-// Between returns the closures that cover any day from first to last, each cut down to those days.
-// The dated ones come first, in the calendar's order, and then the annual ones.
-func (c *Calendar) Between(first, last time.Time) []Closure {
+// OnWeekend returns the closures from this Friday to its Sunday, each cut down to those days. The
+// dated ones come first, in the calendar's order, and then the annual ones.
+func (c *Calendar) OnWeekend(friday time.Time) []Closure {
+	if !c.closed.has(weekendOf(friday)) {
+		return nil
+	}
+	return c.search(friday, friday.AddDate(0, 0, fridayToSunday))
+}
+
+// OpenWeekends counts the weekends for which OnWeekend returns nothing, from the one that begins on
+// this Friday to the last in the year 9999.
+func (c *Calendar) OpenWeekends(friday time.Time) int {
+	first := weekendOf(friday)
+	return weekendCount - first - c.closed.countFrom(first)
+}
+
+// search goes through the whole calendar for the closures that cover any day from first to last.
+func (c *Calendar) search(first, last time.Time) []Closure {
 	var found []Closure
 	for _, closure := range c.dated {
 		if closure.Last.Before(first) || closure.First.After(last) {
@@ -53,9 +83,9 @@ func (c *Calendar) Between(first, last time.Time) []Closure {
 	}
 
 	for date := first; !date.After(last); date = date.AddDate(0, 0, 1) {
-		_, month, day := date.Date()
+		today := monthDayOf(date)
 		for _, rule := range c.annual {
-			if rule.month == month && rule.day == day {
+			if rule.on == today {
 				found = append(found, Closure{rule.kind, date, date, rule.reason})
 			}
 		}

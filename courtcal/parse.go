@@ -48,7 +48,7 @@ func Parse(text string) (*Calendar, error) {
 			return nil, &SyntaxError{index + 1, err.Error()}
 		}
 	}
-	calendar.closedWeekends = calendar.findClosedWeekends()
+	calendar.closed = findClosedWeekends(calendar.dated, calendar.annual)
 	return calendar, nil
 }
 
@@ -65,7 +65,7 @@ func (c *Calendar) add(line string) error {
 	}
 
 	if date, err := time.Parse("01-02", dates); err == nil {
-		c.annual = append(c.annual, annual{kind, date.Month(), date.Day(), reason})
+		c.annual = append(c.annual, annual{kind, monthDayOf(date), reason})
 		return nil
 	}
 

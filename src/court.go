@@ -43,7 +43,8 @@ func (c *Calendar) OpenWeekends(first Weekend) int {
 	return c.live.OpenWeekends(dateOf(first.Friday))
 }
 
-// Stet counts days from January 1, 1970.
+// Stet counts days from January 1, 1970. courtcal numbers them from an origin of its own, in
+// courtcal/weekends.go, so a day only passes between the two as a time.Time.
 func dateOf(day int) time.Time { return time.Unix(int64(day)*secondsPerDay, 0).UTC() }
 
 func dayOf(date time.Time) int { return int(date.Unix() / secondsPerDay) }

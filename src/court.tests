@@ -98,6 +98,18 @@ test "every yearly holiday closes its own day of every weekend, and no other" {
   }
 }
 
+// The Go module searches only the weekends that its index has, so the tests of the count, below,
+// can't see one that the index lacks. In 28 years, each date falls on each weekday.
+test "a yearly holiday by itself closes just the weekends that it falls on" {
+  date = each("01-01", "02-28", "02-29", "03-01", "12-31")
+  calendar = Calendar.load("holiday {date}")
+  start = weekend(each("0000-01-07", "2086-01-04", "9970-01-02")).friday
+  for friday in start..start + 28 * 366 by 7 {
+    falls_on_it = [friday, friday + 1, friday + 2].any(number => month_and_day(number) == date)
+    expect (calendar.closures(Weekend { friday }) != []) == falls_on_it
+  }
+}
+
 // Whether the count of open weekends drops by one at each of these that's open, and at no other.
 fn counts_each_weekend(calendar: Calendar, first: Weekend, weeks: Int) -> Bool {
   var current = first
