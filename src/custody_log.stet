@@ -74,6 +74,10 @@ pub data Week {
 }
 
 pub fn Logbook.week(self, weekend: Weekend) -> Week {
+  // The ledger's code and its claims both call this, so they couldn't show a slip here.
+  claim result.weekend == weekend and result.now == @now
+  claim result.entries == @entries_of(weekend) and result.was_held == @was_held(weekend)
+
   Week { weekend, entries: @entries_of(weekend), was_held: @was_held(weekend), now: @now }
 }
 
