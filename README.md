@@ -1,16 +1,17 @@
 # Weekend Sentence Days
-Counts the days served under weekend sentences. For each person it reports days served, days left,
-the projected last weekend and each block's status. The court's calendar is a live object in a Go
-module, courtcal/, which is loaded once and answers for every case in the run.
+This command is for a jail's records clerk who tracks people serving their sentences on weekends.
+Each weekend is a *block*, which runs from a Friday check-in to a Sunday release and counts as a set
+number of days. You give the command the court's calendar and a case file for each person. It
+reports the days served, the days left, the projected last weekend and the status of each block.
 
 ## Running it
-Building needs Stet, Go 1.23 or later and a C compiler. Keep the folder weekend-days.foreign beside
-the program.
+Building needs Stet, Go 1.23 or later and a C compiler. From the top of this project, these two
+commands build the program and report on the example case.
 
     stet release -o out/weekend-days
     out/weekend-days --calendar examples/calendar.txt --as-of 2027-02-01T09:00 examples/dana.txt
 
-That prints:
+The second one prints this report.
 
     examples/dana.txt, as of 2027-02-01 09:00
     Sentence:      9 days, 2 for each block
@@ -28,63 +29,32 @@ That prints:
     2027-02-12  scheduled                   0
     2027-02-19  scheduled                   0
 
-Name any number of cases, or `-` for standard input. Without `--as-of`, it reports as of now, in the
-machine's time zone. It exits with 1 if a case couldn't be reported (the others still are), with 2
-for a bad option, calendar or time zone, and with 3 if output was lost.
+You can name any number of cases, or `-` for standard input. Without `--as-of`, the report is as of
+now, in the machine's time zone. If you move the program, keep the folder weekend-days.foreign beside
+it. That folder has the calendar's Go module, which is built from courtcal/.
 
-**A case** has each of five terms once, the log, and any orders. Its lines may be in any order.
+## Writing a case
+A case is a text file that gives each of the sentence's five terms once, and then a line for each
+check-in and release. Its lines may be in any order, and `#` begins a comment. This is the case that
+was reported above.
 
     sentence-days  9            # the whole sentence
     block-days     2            # what one weekend counts as
     start          2027-01-08   # the first weekend's Friday
-    report-time    18:00
-    grace-minutes  30           # up to 1440. Here 18:30 is on time, and 18:31 is late
+    report-time    18:00        # when to check in each Friday
+    grace-minutes  30           # so 18:30 is on time, and 18:31 is late
 
     in   2027-01-08 17:55
     out  2027-01-10 18:00
+    in   2027-01-15 18:42
+    out  2027-01-17 18:00
+    in   2027-01-29 18:30
+    out  2027-01-31 18:05
 
-**An order** gives its own date, and is in force from the start of that day. Its reason is optional.
-
-    order 2027-01-04 credit 3 Held on arrest
-    order 2027-01-12 excuse 2027-01-15 Surgery
-    order 2027-01-19 restore 2027-01-15
-    order 2027-01-26 report 2027-01-29 21:00 Late shift
-
-- **credit** gives whole days, at least 1. Credits count before any block, earliest first, up to the
-  sentence. The blocks cover only the rest, so weekends that are no longer needed leave the table.
-- **excuse** names a Friday. If that block would be scheduled or forfeited, it's excused.
-- **restore** names a Friday, and has to be dated after its Sunday. If that block would be forfeited
-  or have no release logged, it's restored. A restore outranks an excuse.
-- **report** names a Friday and a check-in time on the 24-hour clock. That one block is judged by
-  this time in place of the case's, with the same grace, so here 21:30 is on time and 21:31 is late. An
-  excuse or a restore then acts on the status that results. It may be dated before, during or after its
-  weekend.
-
-A case is refused if the first word of a report order's reason is `am` or `pm`, or that of a credit's
-begins with `week` or `month`, whatever the capitals and dots. **Nothing else in a reason is read,**
-so `excuse 2027-01-08 to 2027-01-29` excuses one weekend.
-
-**No order lowers days served.** So a report order whose time is earlier than the case's always has
-`no effect`, and the block goes by the case's time throughout. Missing an earlier time is for the court
-to deal with. The time is always one on Friday, so `00:30` is early on Friday, and not that night.
-
-A closed weekend stays postponed, whatever is ordered. A case is refused for a second credit with the
-same date, or a second excuse, restore or report order for the same Friday. Each order is listed under
-the table. A credit is `counted N`. An excuse or a restore is `applied` if it gave a row its status,
-and a report order if a row was judged by its time, whatever the status. Otherwise they have
-`no effect`. An order that's dated after the report's day is `not yet in force`.
-
-**Where the log can't show what happened, the remedy is an order.** Someone who's held for more than
-a week, for example, needs a restore for each weekend that lacks its own check-in or release.
-
-**The calendar** has a holiday or a closure on each line, with an optional reason. A range has no
-spaces. A reason has to be in double quotes if it has a digit, the word `until` or `through`, or, in a
-closure, a weekday's name (whole, or its first three letters). Words are runs of letters, and capitals
-don't matter. Otherwise the calendar is refused at that line. A reason that begins and ends with `"` is
-always allowed, and is shown as written. **Only the dates close the jail,** whatever the reason says,
-so `closure 2027-01-20 Repairs, all week` and `closure 2027-01-20 "Repairs to Jan 26"` each close one day.
-**Any date that the calendar doesn't list is taken as open.** So if it's empty, out of date or cut
-short, a closed weekend shows as forfeited.
+## Writing a calendar
+A calendar is a text file with a holiday or a closure on each line. It's loaded once, and answers for
+every case in the run. Each line gives a date, or a range with no spaces in it, and may end with a
+reason. If the program asks for quotes, put the reason in double quotes.
 
     # A date with no year comes back every year.
     holiday  12-25                   Christmas Day
@@ -92,19 +62,89 @@ short, a closed weekend shows as forfeited.
     closure  2027-01-20..2027-01-26  Boiler repairs
     closure  2027-03-05              "COVID-19"
 
-| Status | Means |
-|-|-|
-| served | Checked in on time, and released on Sunday or later. It earns the block's days. |
-| forfeited | Late, no check-in, or left before Sunday. Never until the grace time is over. |
-| restored | Given back by an order. It earns as a served block does, and no other status earns days. |
-| excused | Let off by an order. It earns nothing, and the projection adds a weekend in its place. |
-| postponed | The calendar closes the Friday, the Saturday or the Sunday. |
-| no release logged | Checked in on time, but it earns nothing until the release or a restore is entered. |
-| in custody, scheduled | Under way, or still ahead. The projection supposes that these will be served. |
+Keep it complete, because **any date that the calendar doesn't list is taken as open.**
 
-## What's proved, and what isn't
-**Proved,** for any sentence, log and orders. The proofs are about working out the figures. They take
-the calendar's answers, the time and what was read from the case as given, and stop short of printing.
+## Reading a report
+The totals come first. The table then has a row for each weekend, from the first to the projected
+last, with the days that it earned, and the entries or closures behind its status. Any entry that
+belongs to no row is listed under the table as `Not counted`, with the reason.
+
+| Status | What it means |
+|-|-|
+| served | The person checked in on time, and was released on Sunday or later. It earns the block's days. |
+| forfeited | The person was late, didn't check in, or left before Sunday. No block is forfeited until the grace time is over. |
+| postponed | The calendar closes the Friday, the Saturday or the Sunday, so the block moves to the next open weekend. |
+| scheduled | There's still time to check in. The projection supposes that the block will be served. |
+| in custody | The block is under way. The projection supposes that it will be served. |
+| no release logged | The person checked in on time, but the block earns nothing until the release or a restore is entered. |
+| excused | An order let the person off. The block earns nothing, and the projection adds a weekend in its place. |
+| restored | An order gave the block back. It earns as a served block does, and no other status earns days. |
+
+In the example, Dana was late on January 15 and the jail was closed on January 22. That leaves two
+served blocks, and five days to serve on three more weekends.
+
+## Entering a judge's orders
+An order is one more line in the case. It gives its own date, and is in force from the start of that
+day. It may end with a reason. There are four kinds.
+
+    order 2027-01-04 credit 3 Held on arrest
+    order 2027-01-12 excuse 2027-01-15 Surgery
+    order 2027-01-19 restore 2027-01-15
+    order 2027-01-26 report 2027-01-29 21:00 Late shift
+
+- A **credit** gives whole days, at least 1. Credits count before any block, earliest first, up to the
+  sentence. The blocks cover only the rest, so weekends that are no longer needed leave the table.
+- An **excuse** names a Friday. If that block would be scheduled or forfeited, it's excused.
+- A **restore** names a Friday, and has to be dated after its Sunday. If that block would be forfeited
+  or have no release logged, it's restored. A restore outranks an excuse.
+- A **report** order names a Friday and a check-in time on the 24-hour clock. That one block is judged
+  by this time in place of the case's, with the same grace, so here 21:30 is on time and 21:31 is late.
+  An excuse or a restore then acts on the status that results. The order may be dated before, during or
+  after its weekend.
+
+Each order is listed under the table, with what it did. A credit is `counted N`. An excuse or a restore
+is `applied` if it gave a row its status, and a report order is `applied` if a row was judged by its
+time, whatever the status. Otherwise they have `no effect`. An order that's dated after the report's
+day is `not yet in force`.
+
+## Limits and fine print
+[NOTES.md](NOTES.md) has the finer rules, such as how an odd log is read.
+
+### The log
+- The grace time can be at most 1440 minutes.
+- Where the log can't show what happened, the remedy is an order. Someone who's held for more than a
+  week, for example, needs a restore for each weekend that lacks its own check-in or release.
+
+### The calendar
+- If the calendar is empty, out of date or cut short, a closed weekend shows as forfeited.
+- Only the dates close the jail, whatever the reason says. So `closure 2027-01-20 Repairs, all week`
+  and `closure 2027-01-20 "Repairs to Jan 26"` each close one day.
+- A reason has to be in double quotes if it has a digit, the word `until` or `through`, or, in a
+  closure, a weekday's name (whole, or its first three letters). Otherwise the calendar is refused at
+  that line. Words are runs of letters, and capitals don't matter.
+- A reason that begins and ends with `"` is always allowed, and is shown as written.
+
+### Orders
+- No order lowers days served. So a report order whose time is earlier than the case's always has
+  `no effect`, and the block goes by the case's time throughout. Missing an earlier time is for the
+  court to deal with.
+- A report order's time is always one on Friday, so `00:30` is early on Friday, and not that night.
+- A closed weekend stays postponed, whatever is ordered.
+- A case is refused for a second credit with the same date, or a second excuse, restore or report
+  order for the same Friday.
+- A case is refused if the first word of a report order's reason is `am` or `pm`, or that of a credit's
+  begins with `week` or `month`, whatever the capitals and dots.
+- Nothing else in a reason is read, so `excuse 2027-01-08 to 2027-01-29` excuses one weekend.
+
+### Exit codes
+The command exits with 1 if a case couldn't be reported, though it still reports the others. It exits
+with 2 for a bad option, calendar or time zone, and with 3 if output was lost.
+
+## What's proved, and what's only tested
+### Proved
+These rules are proved for any sentence, log and orders. The proofs are about working out the figures.
+They take the calendar's answers, the time and what was read from the case as given, and stop short of
+printing.
 
 *Days*
 - Days served are the credit counted plus the table's days, and never exceed the sentence. Days served
@@ -145,24 +185,38 @@ the calendar's answers, the time and what was read from the case as given, and s
 
 It's also proved that a run loads the calendar at most once.
 
-**Checked on every call:** each closure that the calendar returns lies within the weekend that was
-asked about. If one doesn't, the program stops. This can't see a closure that's left out.
+### Checked on every call
+The program checks that each closure that the calendar returns lies within the weekend that was asked
+about, and stops if one doesn't. This can't see a closure that's left out.
 
-**Only tested:**
-- That the Go module finds every closure in the calendar's file. Above, "open" means that it found none.
-- That it counts the open weekends rightly, and that a sentence with too few is refused quickly.
-- Reading dates and the two kinds of file, and refusing a malformed or repeated order, an early
-  restore, or a reason that begins with a unit such as `pm`.
-- Refusing a calendar's reason that needs quotes.
-- Reading the options, finding the local time when there's no `--as-of`, and passing what was read to
-  the proved code.
-- Printing the report, which includes the rows' details, the "Not counted" lines, and the sorting of
-  orders with the same date.
-- The exit codes.
+### Only tested
+- Tests check that the Go module finds every closure in the calendar's file. Above, "open" means that
+  it found none.
+- They check that it counts the open weekends rightly, and that a sentence with too few is refused
+  quickly.
+- They check how dates and the two kinds of file are read. That includes refusing a malformed or
+  repeated order, an early restore, an order's reason that begins with a unit such as `pm`, and a
+  calendar's reason that needs quotes.
+- They check how the options are read, how the local time is found when there's no `--as-of`, and that
+  what was read is passed to the proved code.
+- They check the exit codes and the printed report, which includes the rows' details, the "Not counted"
+  lines, and the sorting of orders with the same date.
 
 Some tests compare the whole command, with the real calendar, against a simple model. They draw ranges
 and yearly holidays on past and future weekends, any grace time, orders, and reports made during a
 weekend. Others try every small log, every set of credit, excuse and restore on two weekends, earlier
 and later report orders on every kind of weekend, every yearly holiday on every weekday, every kind of
-line end, and many ways to write a range. A script runs a sentence that lasts from the year 1 to 9999,
+line end, and many reasons that need quotes. A script runs a sentence that lasts from the year 1 to 9999,
 with no orders and with up to four for each weekend.
+
+## Working on the code
+To check a change, run `stet prove --thorough` and then `stet test --thorough --scripts`.
+
+src/main.stet reads each case by case_file.stet, has ledger.stet tally it, and prints it by report.stet.
+The ledger takes its weekends from calendar_walk.stet, which asks the Go module through court.stet and
+court.go. statuses.stet decides each block from the orders and from attendance.stet, which judges one
+week of the log in custody_log.stet.
+
+A file whose name ends in _spec.stet has the terms that claims are stated in, and one that ends in
+_proofs.stet has further proofs. Neither runs. The tests of the whole command are in src/main*.tests,
+and the simple model is in src/model.tests.
