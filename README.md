@@ -73,7 +73,7 @@ belongs to no row is listed under the table as `Not counted`, with the reason.
 |-|-|
 | served | The person checked in on time, and was released on Sunday or later. It earns the block's days. |
 | forfeited | The person was late, didn't check in, or left before Sunday. No block is forfeited until the grace time is over. |
-| postponed | The calendar closes the Friday, the Saturday or the Sunday, so the block moves to the next open weekend. |
+| postponed | A holiday or a closure falls on the Friday, the Saturday or the Sunday, so the block moves to the next open weekend. |
 | scheduled | There's still time to check in. The projection supposes that the block will be served. |
 | in custody | The block is under way. The projection supposes that it will be served. |
 | no release logged | The person checked in on time, but the block earns nothing until the release or a restore is entered. |
@@ -116,6 +116,7 @@ day is `not yet in force`.
   week, for example, needs a restore for each weekend that lacks its own check-in or release.
 
 ### The calendar
+- A court holiday closes the jail just as a facility closure does. A Monday holiday closes nothing.
 - If the calendar is empty, out of date or cut short, a closed weekend shows as forfeited.
 - Only the dates close the jail, whatever the reason says. So `closure 2027-01-20 Repairs, all week`
   and `closure 2027-01-20 "Repairs to Jan 26"` each close one day.
