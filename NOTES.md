@@ -13,8 +13,8 @@
 6. Nobody is scheduled for more weekends, or fewer, than their sentence needs.
 7. Adding an order never lowers anyone's days served.
 8. An order changes no figure or status in a report from before its date.
-9. A report order can only put off the check-in time of the one weekend that it names, so it never
-   forfeits a block that the case's own time wouldn't.
+9. A report order sets the check-in time of the weekend that it names, and of no other. An earlier
+   time than the case's has no effect, so no report order forfeits a block that the case's wouldn't.
 
 ## Other rules
 **Orders**

@@ -24,6 +24,7 @@ pub type Attendance =
   | in_custody  // checked in on time, and not yet released
   | scheduled   // there's still time to check in
 
+// The claims say when each answer is given, in the terms of attendance_spec.stet.
 pub fn judge(week: Week, reporting: Reporting) -> Attendance {
   spec now_is_past_grace = is_past_grace(week.now, week.weekend, reporting)
   spec is_sunday_over = week.now.day >= week.weekend.friday + 3

@@ -109,6 +109,8 @@ pub fn Week.is_held_after(self, minute: Int) -> Bool {
   latest.movement is :check_in
 }
 
+// The rest are terms for claims, here and in attendance.stet. They never run.
+
 pub spec fn is_before(a: WallTime, b: WallTime) -> Bool {
   a.day < b.day or (a.day == b.day and a.minute < b.minute)
 }
