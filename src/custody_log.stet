@@ -17,14 +17,16 @@ pub fn Entry.word(self) -> Str {
   if @movement is :check_in { "in" } else { "out" }
 }
 
-// A check-in and a release in the same minute cancel out, and leave the person where they were.
-fn without_pairs(entries: [Entry]) -> List<Entry> {
+// Returns the entries up to this minute that may change where the person is. A check-in and a
+// release in the same minute cancel out, and leave them where they were.
+fn changes_until(minute: Int, entries: [Entry]) -> List<Entry> {
   claim every entry: Entry {
-    result.has(entry) == (entries.has(entry) and not is_paired(entry, entries))
+    result.has(entry)
+      == (entries.has(entry) and entry.at.minutes() <= minute and not is_paired(entry, entries))
   }
 
   logged = Set.of(entries)
-  entries.filter(entry => not logged.has(entry.opposite()))
+  entries.filter(entry => entry.at.minutes() <= minute and not logged.has(entry.opposite()))
 }
 
 // The entries up to some time, by week. A week runs from Friday to Thursday, so that a release
@@ -60,7 +62,7 @@ pub fn Logbook.new(entries: [Entry], now: WallTime) -> Logbook {
   }
 
   known = entries.filter(entry => entry.is_known(now))
-  var custody_changes = without_pairs(known)
+  var custody_changes = changes_until(now.minutes(), known)
   custody_changes.sort_by_int(entry => entry.at.minutes())
   Logbook { by_friday: known.group_by(entry => friday_of(entry.at.day)), custody_changes, now }
 }
@@ -104,7 +106,7 @@ fn Logbook.was_held(self, weekend: Weekend) -> Bool {
 // Whether the log has the person in custody once this minute is over. It's counted as
 // WallTime.minutes counts.
 pub fn Week.is_held_after(self, minute: Int) -> Bool {
-  changes = without_pairs(@entries).filter(entry => entry.at.minutes() <= minute)
+  changes = changes_until(minute, @entries)
   latest = changes.max_by(entry => entry.at.minutes()) else return @was_held
   latest.movement is :check_in
 }
